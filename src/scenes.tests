@@ -1,0 +1,32 @@
+// Helpers for tests that run the real server beside an empty database.
+import json
+import keys { FakeKeys }
+import server/db { Schema }
+import server/scenarios { Reply, TestClient, anonymous, as_user }
+import server/test_db
+import ./database
+import ./main
+
+pub const admin_password: Str = "the admin's password"
+
+// The test database accepts any client, so its password is empty.
+pub fn fake_keys() -> FakeKeys { FakeKeys.with_keys([("DATABASE_URL", "".bytes)]) }
+
+pub fn with_server(scene: fn()) {
+  test_db.run(
+    main.main,
+    database.Migrations.steps,
+    settings: ["ADMIN_NAME=admin", "ADMIN_PASSWORD={admin_password}"],
+    scene,
+  )
+}
+
+pub fn try_login(name: Str, password: Str) -> Reply {
+  anonymous().post("/login", json.object().put("name", name).put("password", password).finish())
+}
+
+pub fn log_in(name: Str, password: Str) -> TestClient {
+  as_user(name).with_login(try_login(name, password))
+}
+
+pub fn admin() -> TestClient { log_in("admin", admin_password) }
