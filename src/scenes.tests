@@ -30,3 +30,10 @@ pub fn log_in(name: Str, password: Str) -> TestClient {
 }
 
 pub fn admin() -> TestClient { log_in("admin", admin_password) }
+
+pub fn new_auditor(name: Str) -> TestClient {
+  password = "{name}'s password"
+  body = json.object().put("name", name).put("password", password).finish()
+  expect admin().post("/auditors", body).status() == 201
+  log_in(name, password)
+}
