@@ -7,4 +7,5 @@ limits src/main.stet
 
   // Only the ledger can write to the chain's tables. Plain SQL could reach any row.
   only src/ledger may use server/tables
+  only src/nodes may use api_keys_sql.device_key_rights, api_keys_sql.revoke_device_keys
   nobody may use db.unchecked

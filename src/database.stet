@@ -1,4 +1,5 @@
 // The tables, and how accounts are kept.
+import server/api_keys_sql
 import server/db
 import server/idempotency_sql
 import server/members_sql
@@ -27,5 +28,7 @@ pub Migrations is db.Schema {
         insert into head (id, seq, hash) values (1, 0, repeat('0', 64))
         """,
     ),
+    api_keys_sql.create_table,
+    db.step("create_node", "create table node (name text primary key)"),
   ]
 }

@@ -13,12 +13,14 @@ import server/session_sql
 import ./access
 import ./chain_routes
 import ./database
+import ./nodes
 import ./people
 
 fn add_routes(edit router: http.Router<Text>) {
   // An entry is known by its hash, so it's safe to post again without a key.
   router.ignore_idempotency_keys()
   people.add_routes(edit router)
+  nodes.add_routes(edit router)
   chain_routes.add_routes(edit router)
   router.health("/healthz", () => true)
 }

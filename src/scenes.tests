@@ -37,3 +37,17 @@ pub fn new_auditor(name: Str) -> TestClient {
   expect admin().post("/auditors", body).status() == 201
   log_in(name, password)
 }
+
+pub fn ask_for_key(client: TestClient, node: Str, password: Str = admin_password) -> Reply {
+  client.post("/nodes/{node}/keys", json.object().put("password", password).finish())
+}
+
+pub fn with_key(issued: Reply) -> TestClient {
+  as_user(issued.text_at("id")).with_header("authorization", "Bearer {issued.text_at("key")}")
+}
+
+pub fn new_node(name: Str) -> TestClient {
+  boss = admin()
+  expect boss.post("/nodes", json.object().put("name", name).finish()).status() == 201
+  with_key(ask_for_key(boss, name))
+}
