@@ -1,0 +1,31 @@
+// An audit entry, and the hash that the next entry has to hold.
+import codec
+import json { Json }
+import sha256 { Sha256 }
+import sql { Row }
+
+pub type Action = push | deletion | permission_change
+pub Action is Json
+pub Action is Row
+
+// The fields have no limits here, so that a damaged row can still be read and rechecked.
+pub data Entry is Json, Row {
+  seq: Int,
+  prev_hash: Text,
+  node: Text,
+  action: Action,
+  actor: Text,
+  subject: Text,
+  details: Text,
+  occurred_at: Moment,
+}
+
+// Nodes and auditors work this out for themselves, by the recipe in README.md, so it must never
+// change. Each field has its size before it, so text can't move between fields unnoticed.
+pub fn Entry.hash(self) -> Text {
+  (seq, micros) = ("{@seq}", "{@occurred_at.micros()}")
+  fields: [Str] = [seq, @prev_hash, @node, @action.name, @actor, @subject, @details, micros]
+  var hasher = Sha256.new()
+  for field in fields { hasher.add("{field.size}:{field},") }
+  codec.hex(hasher.digest())
+}
