@@ -1,0 +1,97 @@
+// Decides which entries join the chain. It does no input or output, and src/ledger.stet saves what
+// it decides.
+import json { Json }
+import sql { Row }
+
+// The newest verified entry. An empty chain's head is number 0.
+pub data Head is Json, Row { seq: Size, hash: Text }
+
+// What the rules need to know of a stored entry. Several may claim one `seq`, so each has an `id`.
+// It's intact if its contents still give the hash that it was stored with.
+pub data Link { id: Int, seq: Size, prev_hash: Text, hash: Text, is_intact: Bool }
+
+// What becomes of some waiting entries. Those in none of the lists go on waiting.
+pub data Outcome {
+  head: Head,
+  verified: List<Link> = [],
+  rejected: List<Link> = [],  // These can never join the chain, and are kept as evidence.
+  dropped: List<Link> = [],   // These are damaged, and have to be posted again.
+}
+
+// Whether some entry between the head and this number has yet to be verified.
+pub fn Head.is_short_of(self, seq: Size) -> Bool { seq > @seq + 1 }
+
+type Verdict = verify | reject | drop | wait
+
+fn judge(head: Head, link: Link) -> Verdict {
+  if link.seq <= head.seq { return :reject }
+  if not link.is_intact { return :drop }
+  if head.is_short_of(link.seq) { return :wait }
+  if link.prev_hash == head.hash { :verify } else { :reject }
+}
+
+// Whether `links` are intact, and lead from `start` to `end` with no number missing, each holding
+// the hash of the one before it.
+spec fn is_unbroken(start: Head, links: [Link], end: Head) -> Bool {
+  end.seq == start.seq + links.size
+    and end.hash == (if links.size == 0 { start.hash } else { links[links.size - 1].hash })
+    and every i in 0..links.size {
+      links[i].is_intact
+        and links[i].seq == start.seq + i + 1
+        and links[i].prev_hash == (if i == 0 { start.hash } else { links[i - 1].hash })
+    }
+}
+
+spec fn could_follow(head: Head, link: Link) -> Bool {
+  link.is_intact and link.seq == head.seq + 1 and link.prev_hash == head.hash
+}
+
+// Moves the head as far as the waiting entries allow. If two could take one place, the earlier in
+// the list does.
+pub fn advance(head: Head, waiting: [Link]) -> Outcome {
+  require waiting.is_sorted_by(link => link.seq)
+
+  // The head stands on an unbroken chain of entries that were received, and can go no higher.
+  claim is_unbroken(head, result.verified, result.head)
+  claim every link in result.verified { waiting.has(link) }
+  claim every link in waiting { not could_follow(result.head, link) }
+
+  // It never passes a number for which no intact entry has come.
+  claim every missing: Int {
+    if missing > head.seq and not waiting.any(link => link.seq == missing and link.is_intact) {
+      result.head.seq < missing
+    }
+  }
+
+  // What's dropped is damaged and above the head, and nothing damaged is left above the new head.
+  claim every link in result.dropped {
+    waiting.has(link) and not link.is_intact and link.seq > head.seq
+  }
+
+  claim every link in waiting {
+    if not link.is_intact and link.seq > result.head.seq { result.dropped.has(link) }
+  }
+
+  // An entry that might yet join the chain is never rejected, and no other is left waiting.
+  claim every link in result.rejected { waiting.has(link) and link.seq <= result.head.seq + 1 }
+  claim every link in waiting {
+    if link.seq <= result.head.seq + 1 {
+      result.verified.has(link) or result.rejected.has(link) or result.dropped.has(link)
+    }
+  }
+
+  var outcome = Outcome { head }
+  for link in waiting {
+    match judge(outcome.head, link) {
+      :verify => {
+        outcome.head = Head { seq: link.seq, hash: link.hash }
+        outcome.verified.push(link)
+      }
+      :reject => outcome.rejected.push(link)
+      :drop => outcome.dropped.push(link)
+      :wait => {}
+    }
+  }
+
+  outcome
+}

@@ -1,0 +1,37 @@
+fn start() -> Head { Head { seq: 0, hash: "h0" } }
+
+fn honest(seq: Size) -> Link {
+  Link { id: seq, seq, prev_hash: "h{seq - 1}", hash: "h{seq}", is_intact: true }
+}
+
+test "the head stops at a gap, and what's beyond it waits" {
+  outcome = advance(start(), [honest(1), honest(2), honest(4), honest(5)])
+  expect outcome == Outcome { head: Head { seq: 2, hash: "h2" }, verified: [honest(1), honest(2)] }
+}
+
+test "a wrong link is rejected, and doesn't keep the right entry out" {
+  wrong = Link { ..honest(2), id: 9, prev_hash: "other", hash: "wrong" }
+  stuck = advance(start(), [honest(1), copy wrong, honest(3)])
+  expect stuck.head.seq == 1 and stuck.rejected == [copy wrong]
+
+  mended = advance(start(), [honest(1), copy wrong, honest(2), honest(3)])
+  expect mended.head.seq == 3 and mended.rejected == [wrong]
+}
+
+test "of two entries that link to the head, the first wins" {
+  rival = Link { ..honest(1), id: 9, hash: "rival" }
+  outcome = advance(start(), [copy rival, honest(1), honest(2)])
+  expect outcome.head == Head { seq: 1, hash: "rival" }
+  expect outcome.rejected == [honest(1), honest(2)]
+}
+
+test "a damaged entry is dropped, and the intact ones after it are kept" {
+  (near, far) = (Link { ..honest(2), is_intact: false }, Link { ..honest(7), is_intact: false })
+  outcome = advance(start(), [honest(1), copy near, honest(3), copy far])
+  expect outcome.head.seq == 1 and outcome.dropped == [near, far] and outcome.rejected.is_empty()
+}
+
+test "a damaged entry at or below the head isn't dropped" {
+  damaged = Link { ..honest(3), is_intact: false }
+  expect advance(Head { seq: each(3, 4), hash: "h" }, [damaged]).dropped.is_empty()
+}
