@@ -10,6 +10,7 @@ import ./database { accounts }
 pub const admin_role = 1
 
 pub const people_and_nodes = http.Options { caller_kinds: ["_", "device"] }
+pub const nodes_only = http.Options { caller_kinds: ["device"] }
 
 pub fn sign_in(request: http.SignInRequest) -> auth.SignIn<Text> {
   as_node = api_keys_sql.by_api_key(request.bearer(), members_sql.account_of)

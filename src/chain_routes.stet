@@ -3,7 +3,8 @@ import server/db { Tx }
 import server/http { SignedIn }
 import server/verbs { Verbs }
 import ./access
-import ./ledger { Head }
+import ./chain { Head }
+import ./ledger
 
 pub fn add_routes(edit router: http.Router<Text>) {
   router.with(access.people_and_nodes, group => group.query("GET /head", show_head))

@@ -30,5 +30,29 @@ pub Migrations is db.Schema {
     ),
     api_keys_sql.create_table,
     db.step("create_node", "create table node (name text primary key)"),
+    // Everything that was received, in the order of `id`. Several entries may claim one `seq`,
+    // since which is right can't be told until the head gets there.
+    db.step(
+      "create_entry",
+      """
+        create table entry (
+          id bigserial primary key,
+          seq bigint not null check (seq between 1 and 9007199254740991),
+          prev_hash text not null,
+          node text not null references node,
+          action text not null check (action in ('push', 'deletion', 'permission_change')),
+          actor text not null,
+          subject text not null,
+          details text not null,
+          occurred_at timestamptz not null,
+          hash text not null,
+          received_at timestamptz not null default now(),
+          status text not null default 'waiting'
+            check (status in ('waiting', 'verified', 'rejected')),
+          constraint stored_once unique (seq, hash));
+        create unique index one_verified_per_seq on entry (seq) where status = 'verified';
+        create index waiting_entry on entry (seq, id) where status = 'waiting'
+        """,
+    ),
   ]
 }

@@ -10,7 +10,7 @@ pub Action is Row
 
 // The fields have no limits here, so that a damaged row can still be read and rechecked.
 pub data Entry is Json, Row {
-  seq: Int,
+  seq: Size,
   prev_hash: Text,
   node: Text,
   action: Action,

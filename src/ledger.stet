@@ -1,15 +1,108 @@
-// The chain as it's stored. No other module can write to its tables.
+// The chain as it's stored. No other module can write to its tables, and every write here follows
+// `lock_head` in the same transaction.
 import json { Json }
 import sql { Row }
 import server/db { Tx }
 import server/row
 import server/tables
+import ./chain { Head, Link, Outcome }
+import ./entry { Entry }
 
-pub data Head is Json, Row { seq: Int, hash: Text }
+pub type Status = waiting | verified | rejected
+pub Status is Json
+pub Status is Row
 
 type Heads {}
 Heads is tables.Shared { name = "head" }
 
+type Entries {}
+Entries is tables.Shared { name = "entry" }
+
 pub fn head(edit tx: Tx) -> Head {
   row.required(tx.one<Head>("select seq, hash from {Heads.rows()}"))
+}
+
+fn lock_head(edit tx: Tx) -> Head {
+  row.required(tx.one<Head>("select seq, hash from {Heads.rows()} for update"))
+}
+
+pub data Receipt is Json { seq: Int, hash: Text, status: Status, head: Head }
+
+// Stores an entry, unless it's stored already, and moves the head as far as it can then go.
+pub fn record(edit tx: Tx, new: Entry) -> Receipt {
+  hash = new.hash()
+  var current = lock_head(edit tx)
+  tx.execute("""
+    insert into {Entries.rows()}
+      (seq, prev_hash, node, action, actor, subject, details, occurred_at, hash)
+    values ({new.seq}, {new.prev_hash}, {new.node}, {new.action}, {new.actor}, {new.subject},
+      {new.details}, {new.occurred_at}, {hash})
+    on conflict (seq, hash) do nothing
+    """)
+
+  if not current.is_short_of(new.seq) { current = settle(edit tx, current, new.seq) }
+
+  status = row.required(
+    tx.one<Status>("select status from {Entries.rows()} where seq = {new.seq} and hash = {hash}")
+  )
+
+  Receipt { seq: new.seq, hash, status, head: current }
+}
+
+data Stored is Row { id: Int, entry: Entry, hash: Text }
+
+fn Stored.link(self) -> Link {
+  Link {
+    id: @id,
+    seq: @entry.seq,
+    prev_hash: @entry.prev_hash,
+    hash: @hash,
+    is_intact: @entry.hash() == @hash,
+  }
+}
+
+// Any number of entries may be waiting, so they're read this many at a time.
+const batch_size = 256
+
+// Judges the waiting entries from `first_seq` to the first gap, and returns the new head.
+fn settle(edit tx: Tx, start: Head, first_seq: Size) -> Head {
+  var current = copy start, after_seq = first_seq, after_id = 0
+  loop {
+    stored = tx.all<Stored>("""
+      select * from {Entries.rows()}
+      where status = 'waiting' and (seq, id) > ({after_seq}, {after_id})
+      order by seq, id limit {batch_size}
+      """)
+
+    links = stored.map(each_row => each_row.link())
+    outcome = chain.advance(current, links)
+    save(edit tx, outcome)
+    current = outcome.head
+
+    last = links.last() else break
+    if links.size < batch_size or current.is_short_of(last.seq) { break }
+    after_seq = last.seq
+    after_id = last.id
+  }
+
+  if current != start {
+    tx.execute("update {Heads.rows()} set seq = {current.seq}, hash = {current.hash}")
+  }
+
+  current
+}
+
+fn save(edit tx: Tx, outcome: Outcome) {
+  set_status(edit tx, outcome.verified, :verified)
+  set_status(edit tx, outcome.rejected, :rejected)
+  for link in outcome.dropped {
+    tx.execute("delete from {Entries.rows()} where id = {link.id}")
+    tx.log_after_commit("dropped entry {link.seq}, whose contents don't match its hash")
+  }
+}
+
+fn set_status(edit tx: Tx, links: [Link], status: Status) {
+  if links.is_empty() { return }
+  ids = links.map(link => link.id)
+  tx.execute("update {Entries.rows()} set status = {status} where id = any({ids})")
 }

@@ -13,6 +13,7 @@ import server/session_sql
 import ./access
 import ./chain_routes
 import ./database
+import ./intake
 import ./nodes
 import ./people
 
@@ -21,6 +22,7 @@ fn add_routes(edit router: http.Router<Text>) {
   router.ignore_idempotency_keys()
   people.add_routes(edit router)
   nodes.add_routes(edit router)
+  intake.add_routes(edit router)
   chain_routes.add_routes(edit router)
   router.health("/healthz", () => true)
 }
@@ -34,7 +36,8 @@ fn main() {
   // Check the settings first, since a migration can't be undone.
   http_config.validate(host)
 
-  var opened = db.open_from_settings(db.all_serializable())
+  // Every write to the chain would conflict at the head, so they take turns by locking it instead.
+  var opened = db.open_from_settings(db.all_read_committed())
   opened.migrate<database.Migrations>()
   with Db = opened {
     members.add_admin_from_env("ADMIN_NAME", "ADMIN_PASSWORD", database.accounts, access.admin_role)

@@ -5,6 +5,7 @@ import server/db { Schema }
 import server/scenarios { Reply, TestClient, anonymous, as_user }
 import server/test_db
 import ./database
+import ./entry { Entry }
 import ./main
 
 pub const admin_password: Str = "the admin's password"
@@ -50,4 +51,39 @@ pub fn new_node(name: Str) -> TestClient {
   boss = admin()
   expect boss.post("/nodes", json.object().put("name", name).finish()).status() == 201
   with_key(ask_for_key(boss, name))
+}
+
+// Returns a true chain from the node "eu", in which entry n is at index n - 1.
+pub fn honest_chain(size: Size) -> List<Entry> {
+  var entries = List<Entry>(), prev_hash = "0".repeat(64)
+  for seq in 1..=size {
+    next = Entry {
+      seq,
+      prev_hash,
+      node: "eu",
+      action: :push,
+      actor: "ann",
+      subject: "left-pad@{seq}",
+      details: "",
+      occurred_at: Moment.from_seconds(1_798_761_600 + seq),
+    }
+
+    prev_hash = next.hash()
+    entries.push(next)
+  }
+
+  entries
+}
+
+// The body has no "node", since the key says which it is.
+pub fn body_of(sent: Entry) -> Text { json.encode(sent).replace("\"node\":\"{sent.node}\",", "") }
+
+pub fn post(node: TestClient, sent: Entry) -> Reply { node.post("/entries", body_of(sent)) }
+
+pub fn head_seq(client: TestClient) -> Int { client.get("/head").int_at("seq") }
+
+// Every stored entry's number and status, as in "1 verified, 3 waiting".
+pub fn stored() -> Text {
+  rows = test_db.rows("select seq || ' ' || status from entry order by seq, id")
+  rows.map(row => row[0] else "null").join(", ")
 }
