@@ -54,5 +54,10 @@ pub Migrations is db.Schema {
         create index waiting_entry on entry (seq, id) where status = 'waiting'
         """,
     ),
+    // The highest number ever received. It outlasts a dropped entry, so that's listed as a gap.
+    db.step(
+      "add_highest_seq",
+      "alter table head add column highest_seq bigint not null default 0 check (highest_seq >= seq)",
+    ),
   ]
 }

@@ -26,6 +26,24 @@ fn lock_head(edit tx: Tx) -> Head {
   row.required(tx.one<Head>("select seq, hash from {Heads.rows()} for update"))
 }
 
+pub data Gap is Json, Row { first: Int, last: Int }
+
+// The runs of numbers above the head, up to the highest ever received, for which no entry waits.
+pub fn gaps() -> sql.Rows<Gap> {
+  """
+    select previous + 1 as first, seq - 1 as last
+    from (
+      select seq, lag(seq) over (order by seq) as previous
+      from (
+        select seq from {Heads.rows()}
+        union all select seq from {Entries.rows()} where status = 'waiting'
+        union all select highest_seq + 1 from {Heads.rows()}
+      ) as held
+    ) as neighbors
+    where seq > previous + 1
+    """
+}
+
 pub data Receipt is Json { seq: Int, hash: Text, status: Status, head: Head }
 
 // Stores an entry, unless it's stored already, and moves the head as far as it can then go.
@@ -40,6 +58,7 @@ pub fn record(edit tx: Tx, new: Entry) -> Receipt {
     on conflict (seq, hash) do nothing
     """)
 
+  raise_highest_seq(edit tx)
   if not current.is_short_of(new.seq) { current = settle(edit tx, current, new.seq) }
 
   status = row.required(
@@ -47,6 +66,13 @@ pub fn record(edit tx: Tx, new: Entry) -> Receipt {
   )
 
   Receipt { seq: new.seq, hash, status, head: current }
+}
+
+fn raise_highest_seq(edit tx: Tx) {
+  tx.execute("""
+    update {Heads.rows()} set highest_seq = (select max(seq) from {Entries.rows()})
+    where highest_seq < (select max(seq) from {Entries.rows()})
+    """)
 }
 
 data Stored is Row { id: Int, entry: Entry, hash: Text }

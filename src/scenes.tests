@@ -87,3 +87,14 @@ pub fn stored() -> Text {
   rows = test_db.rows("select seq || ' ' || status from entry order by seq, id")
   rows.map(row => row[0] else "null").join(", ")
 }
+
+// The first page of gaps, as in "2-2, 4-6".
+pub fn gaps(client: TestClient) -> Text {
+  page = client.get("/gaps")
+  var runs = List<Text>()
+  for at in 0..page.int_at("items.size") {
+    runs.push("{page.int_at("items.{at}.first")}-{page.int_at("items.{at}.last")}")
+  }
+
+  runs.join(", ")
+}

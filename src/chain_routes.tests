@@ -1,0 +1,46 @@
+import keys
+import server/scenarios { anonymous }
+import ./entry { Entry }
+import ./scenes { gaps, honest_chain, new_auditor, new_node, post, with_server }
+
+with scenarios
+with Keys, keys.KeyChecks = scenes.fake_keys()
+
+test "gaps are listed until they're filled" {
+  with_server(() => {
+    (eu, ann, entries) = (new_node("eu"), new_auditor("ann"), honest_chain(7))
+    expect gaps(ann) == "" and anonymous().get("/gaps").status() == 401
+    for (seq, expected) in [
+      (7, "1-6"),
+      (3, "1-2, 4-6"),
+      (1, "2-2, 4-6"),
+      (5, "2-2, 4-4, 6-6"),
+      (2, "4-4, 6-6"),
+      (6, "4-4"),
+      (4, ""),
+    ] {
+      _ = post(eu, entries[seq - 1])
+      expect gaps(ann) == expected and gaps(eu) == expected
+    }
+  })
+}
+
+test "a rejected entry leaves its number as a gap" {
+  with_server(() => {
+    (eu, first) = (new_node("eu"), honest_chain(1)[0])
+    expect post(eu, Entry { ..copy first, prev_hash: "f".repeat(64) }).status() == 409
+    expect gaps(eu) == "1-1"
+    expect post(eu, first).status() == 200 and gaps(eu) == ""
+  })
+}
+
+test "gaps come in pages, up to the largest number" {
+  with_server(() => {
+    (eu, first) = (new_node("eu"), honest_chain(1)[0])
+    for seq in [3, (1 << 53) - 1] { expect post(eu, Entry { ..copy first, seq }).status() == 202 }
+    page = eu.get("/gaps?limit=1")
+    expect page.json_at("items") == `[{"first":1,"last":2}]`
+    rest = eu.get("/gaps?after={page.text_at("next")}")
+    expect rest.json_at("items") == `[{"first":4,"last":9007199254740990}]`
+  })
+}
