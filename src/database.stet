@@ -1,6 +1,7 @@
 // The tables, and how accounts are kept.
 import server/api_keys_sql
 import server/db
+import server/db_rules
 import server/idempotency_sql
 import server/members_sql
 import server/session_sql
@@ -59,5 +60,33 @@ pub Migrations is db.Schema {
       "add_highest_seq",
       "alter table head add column highest_seq bigint not null default 0 check (highest_seq >= seq)",
     ),
+    // The database keeps these rules whichever code or program writes to it.
+    db_rules.on_insert("entry_starts_waiting", "entry", "new.status = 'waiting'"),
+    db_rules.on_update("settled_entry_is_final", "entry", "old.status = 'waiting'"),
+    db_rules.on_delete("settled_entry_stays", "entry", "old.status = 'waiting'"),
+    db_rules.on_update(
+      "verified_entry_is_linked",
+      "entry",
+      """
+        new.status <> 'verified'
+        or (new.seq = 1 and new.prev_hash = repeat('0', 64))
+        or exists (
+          select 1 from entry earlier
+          where earlier.status = 'verified' and earlier.seq = new.seq - 1
+            and earlier.hash = new.prev_hash)
+        """,
+    ),
+    db_rules.on_update("head_never_falls", "head", "new.seq >= old.seq"),
+    db_rules.on_update(
+      "head_is_verified",
+      "head",
+      """
+        (new.seq = 0 and new.hash = repeat('0', 64))
+        or exists (
+          select 1 from entry
+          where entry.status = 'verified' and entry.seq = new.seq and entry.hash = new.hash)
+        """,
+    ),
+    db_rules.on_delete("head_stays", "head", "false"),
   ]
 }

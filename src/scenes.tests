@@ -1,6 +1,7 @@
 // Helpers for tests that run the real server beside an empty database.
 import json
 import keys { FakeKeys }
+import sql
 import server/db { Schema }
 import server/scenarios { Reply, TestClient, anonymous, as_user }
 import server/test_db
@@ -97,4 +98,13 @@ pub fn gaps(client: TestClient) -> Text {
   }
 
   runs.join(", ")
+}
+
+// Sends a statement straight to the database, as another program could. Returns whether it's saved.
+pub fn try_sql(statement: Sql) -> Bool {
+  with db.Pool = db.new_pool(), db.Db = test_db.of_scene() {
+    _ = db.transaction(tx => tx.execute(db.unchecked(statement))) catch _ { return false }
+  }
+
+  true
 }
