@@ -95,3 +95,30 @@ pub fn advance(head: Head, waiting: [Link]) -> Outcome {
 
   outcome
 }
+
+// Whether entry `seq` is there and intact, and is the one that the head or the next entry names.
+spec fn is_in_place(head: Head, verified: Map<Int, Link>, seq: Int) -> Bool {
+  link = verified.get(seq) else return false
+  if seq == head.seq { return link.is_intact and link.hash == head.hash }
+  link.is_intact and verified.get(seq + 1) is some(next) and next.prev_hash == link.hash
+}
+
+// Follows the chain back from the head to `oldest`, and returns the number at which it breaks.
+pub fn find_break(head: Head, oldest: Int, verified: Map<Int, Link>) -> Int? {
+  claim if result is some(seq) {
+    oldest <= seq <= head.seq and not is_in_place(head, verified, seq)
+  }
+
+  claim if result is none {
+    every seq in oldest..head.seq + 1 { is_in_place(head, verified, seq) }
+  }
+
+  var expected: Str = head.hash
+  for seq in reverse oldest..head.seq + 1 {
+    link = verified.get(seq) else return seq
+    if not link.is_intact or link.hash != expected { return seq }
+    expected = link.prev_hash
+  }
+
+  none
+}

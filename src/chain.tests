@@ -35,3 +35,15 @@ test "a damaged entry at or below the head isn't dropped" {
   damaged = Link { ..honest(3), is_intact: false }
   expect advance(Head { seq: each(3, 4), hash: "h" }, [damaged]).dropped.is_empty()
 }
+
+fn break_in(links: [Link], oldest: Int = 1) -> Int? {
+  find_break(Head { seq: 3, hash: "h3" }, oldest, Map.of(links, link => (Int(link.seq), copy link)))
+}
+
+expect break_in([honest(1), honest(2), honest(3)]) is none
+expect break_in([honest(2), honest(3)], oldest: 2) is none
+expect break_in([honest(2), honest(3)]) == 1
+expect break_in([honest(1), honest(2)]) == 3
+expect break_in([honest(1), Link { ..honest(2), is_intact: false }, honest(3)]) == 2
+expect break_in([honest(1), Link { ..honest(2), hash: "rewritten" }, honest(3)]) == 2
+expect find_break(start(), 1, Map()) is none

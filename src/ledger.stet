@@ -1,6 +1,8 @@
 // The chain as it's stored. No other module can write to its tables, and every write here follows
 // `lock_head` in the same transaction.
+import error
 import json { Json }
+import maps
 import sql { Row }
 import server/db { Tx }
 import server/row
@@ -58,9 +60,9 @@ pub fn record(edit tx: Tx, new: Entry) -> Receipt {
     on conflict (seq, hash) do nothing
     """)
 
-  raise_highest_seq(edit tx)
-  if not current.is_short_of(new.seq) { current = settle(edit tx, current, new.seq) }
+  if not current.is_short_of(new.seq) { current = settle(edit tx, current, new.seq, :first_gap) }
 
+  save_head(edit tx, current)
   status = row.required(
     tx.one<Status>("select status from {Entries.rows()} where seq = {new.seq} and hash = {hash}")
   )
@@ -68,10 +70,53 @@ pub fn record(edit tx: Tx, new: Entry) -> Receipt {
   Receipt { seq: new.seq, hash, status, head: current }
 }
 
-fn raise_highest_seq(edit tx: Tx) {
+// Rechecks every waiting entry, drops those that are damaged, and returns the head. If the chain
+// under the head is damaged, it fails and changes nothing.
+pub fn recover(edit tx: Tx) -> Head {
+  start = lock_head(edit tx)
+  check_count(edit tx, start)
+  check_newest(edit tx, start)
+  current = settle(edit tx, start, 1, :end)
+  save_head(edit tx, current)
+  current
+}
+
+data Tally is Row { count: Int, highest: Int }
+
+// Verified numbers are unique and start at 1, so none is missing if both of these match the head.
+fn check_count(edit tx: Tx, current: Head) {
+  tally = row.required(tx.one<Tally>("""
+    select count(*) as count, coalesce(max(seq), 0) as highest
+    from {Entries.rows()} where status = 'verified'
+    """))
+
+  if tally.count != current.seq or tally.highest != current.seq {
+    fail error.other(
+      "the head is at {current.seq}, but {tally.count} entries are verified, up to {tally.highest}"
+    )
+  }
+}
+
+const rechecked_under_head = 1_000
+
+fn check_newest(edit tx: Tx, current: Head) {
+  oldest = max(current.seq - rechecked_under_head, 0) + 1
+  stored =
+    tx.all<Stored>("select * from {Entries.rows()} where status = 'verified' and seq >= {oldest}")
+  newest: Map<Int, Link> = Map.of(stored, found => (Int(found.entry.seq), found.link()))
+  if chain.find_break(current, oldest, newest) is some(seq) {
+    intact = maps.count(newest, link => link.is_intact)
+    fail error.other(
+      "the chain is broken at verified entry {seq}, and {intact} of the newest {newest.size} are intact"
+    )
+  }
+}
+
+// This comes after any drops, so that a number which was itself damaged isn't listed as a gap.
+fn save_head(edit tx: Tx, current: Head) {
   tx.execute("""
-    update {Heads.rows()} set highest_seq = (select max(seq) from {Entries.rows()})
-    where highest_seq < (select max(seq) from {Entries.rows()})
+    update {Heads.rows()} set seq = {current.seq}, hash = {current.hash},
+      highest_seq = greatest(highest_seq, (select max(seq) from {Entries.rows()}))
     """)
 }
 
@@ -90,8 +135,10 @@ fn Stored.link(self) -> Link {
 // Any number of entries may be waiting, so they're read this many at a time.
 const batch_size = 256
 
-// Judges the waiting entries from `first_seq` to the first gap, and returns the new head.
-fn settle(edit tx: Tx, start: Head, first_seq: Size) -> Head {
+type Until = first_gap | end
+
+// Judges the waiting entries from `first_seq` on, and returns the new head.
+fn settle(edit tx: Tx, start: Head, first_seq: Size, until: Until) -> Head {
   var current = copy start, after_seq = first_seq, after_id = 0
   loop {
     stored = tx.all<Stored>("""
@@ -100,19 +147,15 @@ fn settle(edit tx: Tx, start: Head, first_seq: Size) -> Head {
       order by seq, id limit {batch_size}
       """)
 
-    links = stored.map(each_row => each_row.link())
+    links = stored.map(found => found.link())
     outcome = chain.advance(current, links)
     save(edit tx, outcome)
     current = outcome.head
 
     last = links.last() else break
-    if links.size < batch_size or current.is_short_of(last.seq) { break }
+    if links.size < batch_size or (until is :first_gap and current.is_short_of(last.seq)) { break }
     after_seq = last.seq
     after_id = last.id
-  }
-
-  if current != start {
-    tx.execute("update {Heads.rows()} set seq = {current.seq}, hash = {current.hash}")
   }
 
   current

@@ -14,6 +14,7 @@ import ./access
 import ./chain_routes
 import ./database
 import ./intake
+import ./ledger
 import ./nodes
 import ./people
 
@@ -40,6 +41,8 @@ fn main() {
   var opened = db.open_from_settings(db.all_read_committed())
   opened.migrate<database.Migrations>()
   with Db = opened {
+    head = db.transaction(tx => ledger.recover(edit tx))
+    Log.line("the chain is verified up to entry {head.seq}")
     members.add_admin_from_env("ADMIN_NAME", "ADMIN_PASSWORD", database.accounts, access.admin_role)
   }
 

@@ -1,0 +1,112 @@
+import keys
+import server/scenarios { checkpoint, kill, start }
+import server/test_db
+import ./scenes { head_seq, honest_chain, new_node, post, stored, try_sql, with_server }
+
+with scenarios
+with Keys, keys.KeyChecks = scenes.fake_keys()
+
+// Damages the tables as a failing disk or a bad restore could, which no rule would stop.
+fn damage(statement: Sql) {
+  expect try_sql("alter table entry disable trigger user")
+  expect try_sql(statement)
+  expect try_sql("alter table entry enable trigger user")
+}
+
+// Stores entries as if their posts had been cut off before they were judged.
+fn insert_waiting(entries: [Entry]) {
+  with db.Pool = db.new_pool(), db.Db = test_db.of_scene() {
+    rows = entries.map(each_entry => Unjudged { entry: each_entry, hash: each_entry.hash() })
+    _ = db.transaction(tx => tx.insert_all(Entries.rows(), rows))
+  }
+}
+
+data Unjudged is Row { entry: Entry, hash: Text }
+
+test "recovery drops only the damaged entries, and lists them as gaps" {
+  with_server(() => {
+    (eu, entries) = (new_node("eu"), honest_chain(7))
+    for seq in [1, 2, 4, 5, 6, 7] { _ = post(eu, entries[seq - 1]) }
+    kill()
+    damage("update entry set subject = left(subject, 4) where seq = 5")
+    damage("update entry set hash = left(hash, 20) where seq = 7")
+    since = checkpoint()
+    start([])
+
+    expect stored() == "1 verified, 2 verified, 4 waiting, 6 waiting"
+    expect since.was_logged("dropped entry 5") and since.was_logged("dropped entry 7")
+    expect head_seq(eu) == 2 and scenes.gaps(eu) == "3-3, 5-5, 7-7"
+    for seq in [7, 5, 3] { _ = post(eu, entries[seq - 1]) }
+    expect head_seq(eu) == 7 and scenes.gaps(eu) == ""
+  })
+}
+
+test "recovery moves the head over whole entries, and rechecks those far beyond a gap" {
+  with_server(() => {
+    (eu, entries) = (new_node("eu"), honest_chain(3 * batch_size))
+    kill()
+    insert_waiting(entries)
+    (near, far) = (batch_size + 1, 3 * batch_size - 1)
+    damage("update entry set actor = 'a' where seq in ({near}, {far})")
+    start([])
+
+    expect head_seq(eu) == near - 1 and scenes.gaps(eu) == "{near}-{near}, {far}-{far}"
+    expect post(eu, entries[near - 1]).int_at("head.seq") == far - 1
+  })
+}
+
+test "an entry whose number was damaged is a gap at its true number alone" {
+  with_server(() => {
+    eu = new_node("eu")
+    _ = post(eu, honest_chain(2)[1])
+    damage("update entry set seq = 9000")
+    start([])
+    expect stored() == "" and scenes.gaps(eu) == "1-2"
+  })
+}
+
+test "an entry that's damaged while it waits never joins the chain" {
+  with_server(() => {
+    (eu, entries) = (new_node("eu"), honest_chain(3))
+    for at in [1, 2] { _ = post(eu, entries[at]) }
+    damage("update entry set actor = 'mallory' where seq = 2")
+    expect post(eu, entries[0]).int_at("head.seq") == 1 and scenes.gaps(eu) == "2-2"
+    expect post(eu, entries[1]).int_at("head.seq") == 3
+  })
+}
+
+test "more rivals for one number than fit in a batch don't keep the right entry out" {
+  with_server(() => {
+    (eu, entries) = (new_node("eu"), honest_chain(2))
+    insert_waiting(List.filled_by(batch_size + 1, n => Entry {
+      ..copy entries[1],
+      prev_hash: "{n}",
+    }))
+
+    _ = post(eu, entries[1])
+    expect post(eu, entries[0]).int_at("head.seq") == 2
+    expect not stored().contains("waiting")
+  })
+}
+
+test "if the chain under the head is damaged, the server doesn't start, and removes nothing" {
+  cases: [(Sql, Str)] = [
+    ("update entry set subject = '' where seq = 3", "broken at verified entry 3"),
+    ("update entry set subject = '' where seq = 1", "broken at verified entry 1"),
+    ("delete from entry where seq = 3", "2 entries are verified, up to 2"),
+    ("delete from entry where seq = 2", "2 entries are verified, up to 3"),
+  ]
+
+  (statement, logged) = cases[each(0..4)]
+  with_server(() => {
+    (eu, entries) = (new_node("eu"), honest_chain(5))
+    for seq in [1, 2, 3, 5] { _ = post(eu, entries[seq - 1]) }
+    kill()
+    damage(statement)
+    damage("update entry set subject = '' where seq = 5")
+    (before, since) = (stored(), checkpoint())
+    start([])
+    expect since.exit_codes() == [1] and since.was_logged(logged)
+    expect stored() == before
+  })
+}
