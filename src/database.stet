@@ -88,5 +88,12 @@ pub Migrations is db.Schema {
         """,
     ),
     db_rules.on_delete("head_stays", "head", "false"),
+    db.step(
+      "index_searches",
+      """
+        create index entry_by_node on entry (node, seq, id);
+        create index entry_by_time on entry (occurred_at)
+        """,
+    ),
   ]
 }

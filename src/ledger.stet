@@ -17,7 +17,7 @@ pub Status is Row
 type Heads {}
 Heads is tables.Shared { name = "head" }
 
-type Entries {}
+pub type Entries {}
 Entries is tables.Shared { name = "entry" }
 
 pub fn head(edit tx: Tx) -> Head {
@@ -27,6 +27,8 @@ pub fn head(edit tx: Tx) -> Head {
 fn lock_head(edit tx: Tx) -> Head {
   row.required(tx.one<Head>("select seq, hash from {Heads.rows()} for update"))
 }
+
+pub fn entries() -> sql.Rows<Entries> { Entries.rows().read_only() }
 
 pub data Gap is Json, Row { first: Int, last: Int }
 

@@ -17,6 +17,7 @@ import ./intake
 import ./ledger
 import ./nodes
 import ./people
+import ./search
 
 fn add_routes(edit router: http.Router<Text>) {
   // An entry is known by its hash, so it's safe to post again without a key.
@@ -25,6 +26,7 @@ fn add_routes(edit router: http.Router<Text>) {
   nodes.add_routes(edit router)
   intake.add_routes(edit router)
   chain_routes.add_routes(edit router)
+  search.add_routes(edit router)
   router.health("/healthz", () => true)
 }
 

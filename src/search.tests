@@ -1,0 +1,71 @@
+import keys
+import server/scenarios { TestClient, anonymous }
+import ./entry { Entry }
+import ./scenes { honest_chain, new_auditor, new_node, post, with_server }
+
+with scenarios
+with Keys, keys.KeyChecks = scenes.fake_keys()
+
+// Posts five entries, last first. The fifth waits, since its number is 6.
+fn post_sample() {
+  (eu, us) = (new_node("eu"), new_node("us"))
+  sample: [(Size, Str, Action, Str)] = [
+    (1, "eu", :push, "2027-01-01T23:59:59.999999Z"),
+    (2, "us", :push, "2027-01-02T00:00:00Z"),
+    (3, "eu", :deletion, "2027-01-03T01:59:59.999999+02:00"),
+    (4, "us", :permission_change, "2027-01-03T00:00:00Z"),
+    (6, "eu", :push, "9999-12-31T23:59:59.999999Z"),
+  ]
+
+  var entries = List<Entry>()
+  for (seq, node, action, at) in sample {
+    prev_hash = entries.last()?.hash() else "0".repeat(64)
+    occurred_at = time.parse(at) else panic("the sample's times are valid")
+    entries.push(Entry { ..copy honest_chain(1)[0], seq, prev_hash, node, action, occurred_at })
+  }
+
+  for sent in reverse entries {
+    _ = post(if sent.node == "eu" { eu } else { us }, sent)
+  }
+}
+
+fn found(client: TestClient, query: Str) -> List<Int> {
+  page = client.get("/entries?{query}")
+  List.filled_by(page.int_at("items.size"), at => page.int_at("items.{at}.seq"))
+}
+
+test "an auditor searches by node, action, date and status" {
+  with_server(() => {
+    post_sample()
+    ann = new_auditor("ann")
+    expect found(ann, "") == [1, 2, 3, 4, 6]
+    expect found(ann, "node=eu") == [1, 3, 6]
+    expect found(ann, "node=e%25").is_empty() and found(ann, "node=%27+or+true").is_empty()
+    expect found(ann, "action=push") == [1, 2, 6]
+    expect found(ann, "from=2027-01-02") == [2, 3, 4, 6]
+    expect found(ann, "to=2027-01-02") == [1, 2, 3]
+    expect found(ann, "from=2027-01-02&to=2027-01-02") == [2, 3]
+    expect found(ann, "from=0000-01-01&to=9999-12-31") == [1, 2, 3, 4, 6]
+    expect found(ann, "node=eu&action=push&from=2027-01-02") == [6]
+    expect found(ann, "status=verified") == [1, 2, 3, 4]
+
+    bad: [Str] = ["action=pull", "from=2027-02-30", "from=2027-01-02&to=2027-01-01", "node=%00"]
+    for query in bad { expect ann.get("/entries?{query}").status() == 400 }
+  })
+}
+
+test "results come in pages, and show all that's needed to check a hash" {
+  with_server(() => {
+    post_sample()
+    ann = new_auditor("ann")
+    page = ann.get("/entries?node=eu&limit=2")
+    expect found(ann, "node=eu&after={page.text_at("next")}") == [6]
+    expect json.decode<Entry>(page.json_at("items.1")).hash() == page.text_at("items.1.hash")
+  })
+}
+
+test "neither a stranger nor a node can search" {
+  with_server(() => {
+    for client in [anonymous(), new_node("eu")] { expect client.get("/entries").status() == 401 }
+  })
+}
