@@ -1,20 +1,28 @@
 // Auditors' searches of the entries.
+import csv
 import error
 import filters { Filter }
 import json { Json }
+import settings
 import sql { Row }
 import time { Date }
 import server/db { Page }
 import server/db_query { column }
+import server/exports
 import server/http { SignedIn }
+import server/members_sql
 import server/owned
+import server/sheets
 import server/verbs { Verbs }
 import ./entry { Action }
 import ./ledger { Status }
 
-pub fn add_routes(edit router: http.Router<Text>) { router.read("GET /entries", list_entries) }
+pub fn add_routes(edit router: http.Router<Text>) {
+  router.read("GET /entries", list_entries)
+  router.with(exports.long, group => group.stream("GET /entries.csv", download_entries))
+}
 
-data Listed is Json, Row {
+data Listed is csv.Csv, Json, Row {
   seq: Int,
   status: Status,
   occurred_at: Moment,
@@ -92,4 +100,32 @@ fn Search.query(self) -> db_query.Query {
 
 fn list_entries(_: SignedIn<Text>, search: Search, paging: owned.Wanted<200>) -> Page<Listed> {
   search.query().page<Listed>(paging.page())
+}
+
+// Where a spreadsheet is kept until it has been downloaded.
+pub data Spool { folder: Path }
+
+// The rows are read from one snapshot into a file, so a sheet shows the chain as it was at one
+// moment, and a slow download doesn't hold a connection to the database.
+fn download_entries(caller: SignedIn<Text>, edit out: http.Stream, search: Search) {
+  query = search.query()
+  exports.send_with(
+    settings.Given<Spool>.get().folder,
+    caller.id,
+    exports.File { name: "entries.csv", content_type: sheets.content_type },
+    spool => {
+      var sheet = csv.Writer.for_people(',')
+      sheet.write_header<Listed>()
+      sheets.add(edit spool, edit sheet)
+      db.each_batch(query.select<Listed>(), (batch: List<Listed>) => {
+        for listed in batch {
+          sheet.write_record(listed) catch _ { panic("the header has a column for each field") }
+        }
+
+        sheets.add(edit spool, edit sheet)
+      })
+    },
+    () => members_sql.get(caller.id) is some(member) and not member.disabled,
+    edit out,
+  )
 }

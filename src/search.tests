@@ -66,6 +66,40 @@ test "results come in pages, and show all that's needed to check a hash" {
 
 test "neither a stranger nor a node can search" {
   with_server(() => {
-    for client in [anonymous(), new_node("eu")] { expect client.get("/entries").status() == 401 }
+    for client in [anonymous(), new_node("eu")] {
+      expect client.get("/entries").status() == 401 and client.get("/entries.csv").status() == 401
+    }
+  })
+}
+
+fn sheet_rows(client: TestClient, query: Str) -> List<List<Text>> {
+  reply = client.get("/entries.csv?{query}")
+  expect reply.status() == 200 and reply.header("content-type") == sheets.content_type
+  expect reply.header("content-disposition").contains("entries.csv")
+  csv.rows(reply.body.strip_prefix("\u{feff}") else panic("Excel needs a byte-order mark"), ',')
+}
+
+test "a search downloads as a spreadsheet" {
+  with_server(() => {
+    post_sample()
+    ann = new_auditor("ann")
+    expect sheet_rows(ann, "node=eu&from=2027-01-02").map(cells => copy cells[0])
+      == ["seq", "3", "6"]
+    expect sheet_rows(ann, "node=nobody").map(cells => cells.join(","))
+      == ["seq,status,occurred_at,node,action,actor,subject,details,prev_hash,hash,received_at"]
+
+    listed = ann.get("/entries?action=deletion")
+    [header, cells] = sheet_rows(ann, "action=deletion") else panic("one entry matches")
+    for at, name in header { expect cells[at] == listed.text_at("items.0.{name}") }
+    expect ann.get("/entries.csv?from=2027-01-02&to=2027-01-01").status() == 400
+  })
+}
+
+test "an entry's text can't run as a formula, or break out of its cell" {
+  with_server(() => {
+    sly = Entry { ..copy honest_chain(1)[0], actor: "=1+1", details: "a,\"b\"\nc" }
+    _ = post(new_node("eu"), sly)
+    [_, cells] = sheet_rows(new_auditor("ann"), "") else panic("one entry matches")
+    expect cells[5] == "'=1+1" and cells[7] == sly.details
   })
 }
