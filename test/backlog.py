@@ -1,0 +1,49 @@
+#!/usr/bin/env python3
+"""Fills a gap that has a long backlog behind it, and times each route. An argument sets its size."""
+
+import contextlib
+import os
+import subprocess
+import sys
+import time
+
+from service import FIRST_PORT, Client, add_node, chain, log_in, running
+
+SIZE = int(sys.argv[1]) if len(sys.argv) > 1 else 20_000
+
+
+@contextlib.contextmanager
+def timed(what):
+    began = time.monotonic()
+    yield
+    print(f"{what}: {time.monotonic() - began:.2f} s", flush=True)
+
+
+with running():
+    admin = log_in()
+    eu = Client(FIRST_PORT, add_node(admin, "eu"))
+
+# Posting them one by one would take too long, so all but the first are loaded directly.
+entries = (body for _, body in chain(SIZE, ["eu"]))
+first = next(entries)
+load = f"copy entry (node, {', '.join(first)}) from stdin"
+rows = "".join("\t".join(map(str, ["eu", *body.values()])) + "\n" for body in entries)
+subprocess.run(["psql", "-q", os.environ["DATABASE_URL"], "-c", load], input=rows.encode(), check=True)
+
+with timed("recovering with the backlog waiting"), running():
+    pass
+
+with running():
+    with timed("listing gaps"):
+        assert eu.call("GET", "/gaps")["items"] == [{"first": 1, "last": 1}]
+    with timed("filling the gap"):
+        assert eu.call("POST", "/entries", first)["head"]["seq"] == SIZE
+    with timed("a page of everything"):
+        assert admin.call("GET", "/entries")["items"][0]["seq"] == 1
+    with timed("a search that finds nothing"):
+        assert admin.call("GET", "/entries?node=eu&action=deletion")["items"] == []
+    with timed("downloading everything"):
+        assert sum(row["status"] == "verified" for row in admin.sheet()) == SIZE
+
+with timed("recovering with the backlog verified"), running():
+    assert eu.call("GET", "/head")["seq"] == SIZE
