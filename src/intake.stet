@@ -3,7 +3,8 @@ import error
 import json { Json }
 import server/api_keys_sql
 import server/db { Tx }
-import server/http { Attempt, Response, SignedIn }
+import server/http { Response, SignedIn }
+import server/slots
 import server/verbs { Verbs }
 import ./access
 import ./entry { Action, Entry }
@@ -16,7 +17,7 @@ const limits = http.Options { time_limit: 30m, max_body: 131_072 }
 
 pub fn add_routes(edit router: http.Router<Text>) {
   router.with(access.nodes_only, group => {
-    group.with(limits, posts => posts.change("POST /entries", post_entry))
+    group.with(limits, posts => posts.write("POST /entries", post_entry))
   })
 }
 
@@ -42,8 +43,26 @@ data Posted is Json {
   hash: Hash? = none,
 }
 
-// A rejected entry is refused, but still saved.
-fn post_entry(caller: SignedIn<Text>, edit tx: Tx, posted: Posted) -> Attempt<Response> {
+// Posts take turns at the head, and each holds a connection while it waits there. So only a few go
+// at once, and a long turn leaves connections for those who read.
+const posts_at_once = 4
+
+fn post_entry(caller: SignedIn<Text>, posted: Posted) -> Response {
+  receipt = slots.run_when_free("posts", () => posts_at_once, 10s, () => {
+    db.transaction(tx => store(edit tx, caller, posted))
+  }) else fail error.with_retry_after(error.new(503, code: "busy"), 5s)
+
+  match receipt.status {
+    :verified => http.json(200, json.encode(receipt))
+    :waiting => http.json(202, json.encode(receipt))
+    :rejected => fail error.conflict(
+      "The entry doesn't hold the hash of the one before it, or another has taken its number.",
+      code: "rejected",
+    )
+  }
+}
+
+fn store(edit tx: Tx, caller: SignedIn<Text>, posted: Posted) -> ledger.Receipt {
   // Revoking the key now has to wait until this transaction has ended.
   node = api_keys_sql.lock_device(edit tx, caller)
   new = Entry {
@@ -61,15 +80,5 @@ fn post_entry(caller: SignedIn<Text>, edit tx: Tx, posted: Posted) -> Attempt<Re
     fail error.new(400, "The hash isn't that of this entry.", code: "wrong_hash")
   }
 
-  receipt = ledger.record(edit tx, new)
-  match receipt.status {
-    :verified => :passed(http.json(200, json.encode(receipt)))
-    :waiting => :passed(http.json(202, json.encode(receipt)))
-    :rejected => :refused(
-      error.conflict(
-        "The entry doesn't hold the hash of the one before it, or another has taken its number.",
-        code: "rejected",
-      )
-    )
-  }
+  ledger.record(edit tx, new)
 }
