@@ -21,3 +21,26 @@
 6. A wrong entry never keeps the right one out, unless it was first to link to the chain.
 7. Only a node with a live key adds entries, and only under its own name. Only the admin and the
    auditors read them.
+
+## Other rules
+- There's one chain for all nodes. They agree among themselves who takes the next number.
+- A number is at most 2^53 - 1. `actor` and `subject` have 1 to 2,000 bytes, `details` up to 16,000,
+  and none may hold a NUL. A malformed entry gets 400, and isn't stored.
+- `occurred_at` may be any time in the years 0 to 9999, and needn't rise with `seq`. Digits finer
+  than a microsecond are dropped.
+- A gap is a run of numbers above the head, up to the highest ever received, for which no entry is
+  waiting. So the number of a dropped or rejected entry is listed until it's filled.
+- An entry that was told `waiting` may be rejected or dropped later. A node should keep each entry
+  until the head has passed it, and can post it again to learn its status.
+- A waiting entry is damaged if its contents no longer give its stored hash. It's dropped and logged
+  at startup, or sooner if a post comes across it.
+- The post that fills a gap verifies everything behind it in one transaction, which may take up to
+  30 minutes. Meanwhile reads go on, and other posts wait or get 503.
+- A search's dates are days of `occurred_at` in UTC, and include both ends. Results are in order of
+  number and then of arrival, and include waiting and rejected entries unless `status` is given.
+- A spreadsheet shows one moment. It has a ' before any cell that could run as a formula or be
+  changed as a number, so check hashes against `GET /entries`, which is exact.
+- Revoking a key leaves the entries that it posted. A node is never renamed or removed.
+- A node's name has up to 100 lower-case letters, digits, dots, dashes and underscores, and starts
+  with a letter or a digit.
+- ADMIN_NAME adds an admin once. Changing ADMIN_PASSWORD later doesn't reset their password.

@@ -21,7 +21,7 @@ import ./people
 import ./search
 
 fn add_routes(edit router: http.Router<Text>) {
-  // An entry is known by its hash, so it's safe to post again without a key.
+  // Entries are known by their hashes and the rest by their names, so a repeat adds nothing.
   router.ignore_idempotency_keys()
   people.add_routes(edit router)
   nodes.add_routes(edit router)
