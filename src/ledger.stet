@@ -1,5 +1,6 @@
 // The chain as it's stored. No other module can write to its tables, and every write here follows
 // `lock_head` in the same transaction.
+import csv
 import error
 import json { Json }
 import maps
@@ -8,7 +9,7 @@ import server/db { Tx }
 import server/row
 import server/tables
 import ./chain { Head, Link, Outcome }
-import ./entry { Entry }
+import ./entry { Action, Entry }
 
 pub type Status = waiting | verified | rejected
 pub Status is Json
@@ -17,7 +18,7 @@ pub Status is Row
 type Heads {}
 Heads is tables.Shared { name = "head" }
 
-pub type Entries {}
+type Entries {}
 Entries is tables.Shared { name = "entry" }
 
 pub fn head(edit tx: Tx) -> Head {
@@ -28,7 +29,42 @@ fn lock_head(edit tx: Tx) -> Head {
   row.required(tx.one<Head>("select seq, hash from {Heads.rows()} for update"))
 }
 
-pub fn entries() -> sql.Rows<Entries> { Entries.rows().read_only() }
+pub data Listed is csv.Csv, Json, Row {
+  seq: Int,
+  status: Status,
+  occurred_at: Moment,
+  node: Text,
+  action: Action,
+  actor: Text,
+  subject: Text,
+  details: Text,
+  prev_hash: Text,
+  hash: Text,
+  received_at: Moment,
+}
+
+pub data Arrival is Row { id: Int, listed: Listed }
+
+// A moment in the chain's history. Ids are given out under the head's lock, so they commit in
+// order.
+pub data Mark is Row { head_seq: Int, last_id: Int }
+
+pub fn mark() -> Mark {
+  row.required(db.one<Mark>("""
+    select seq as head_seq, coalesce((select max(id) from {Entries.rows()}), 0) as last_id
+    from {Heads.rows()}
+    """))
+}
+
+// The entries as they were at `moment`, less any that have since been dropped. Those beyond the
+// first gap were waiting then, and the status of the rest was final.
+pub fn entries_at(moment: Mark) -> sql.Rows<Arrival> {
+  """
+    select id, seq, occurred_at, node, action, actor, subject, details, prev_hash, hash, received_at,
+      case when seq > {moment.head_seq + 1} then 'waiting' else status end as status
+    from {Entries.rows()} where id <= {moment.last_id}
+    """
+}
 
 pub data Gap is Json, Row { first: Int, last: Int }
 

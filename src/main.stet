@@ -2,7 +2,6 @@
 // database. NOTES.md lists the rules that must always hold.
 
 import cores
-import io
 import settings
 import system
 import server/config
@@ -35,13 +34,10 @@ fn main() {
   system.private_file_modes()  // so that this machine's other users can't read what it saves
   host = settings.host("HOST") else "127.0.0.1"
   port = settings.port("PORT") else 8080
-  spool = search.Spool { folder: settings.path("DATA") else "data" }
   http_config = http.Config { max_body: 65_536, staff_role: access.admin_role }
 
   // Check the settings first, since a migration can't be undone.
   http_config.validate(host)
-
-  io.make_folders(spool.folder)
 
   // Every write to the chain would conflict at the head, so they take turns by locking it instead.
   var opened = db.open_from_settings(db.all_read_committed())
@@ -53,9 +49,7 @@ fn main() {
   }
 
   cores.each(config.core_count(port), _ => {
-    with Db = opened,
-        session.Sessions = session_sql.in_db(),
-        settings.Given = settings.give(spool) {
+    with Db = opened, session.Sessions = session_sql.in_db() {
       http.serve(host, port, http_config, access.sign_in, http.json_errors, add_routes)
     }
   })

@@ -2,38 +2,21 @@
 import csv
 import error
 import filters { Filter }
-import json { Json }
-import settings
-import sql { Row }
+import sql
+import tasks
 import time { Date }
 import server/db { Page }
 import server/db_query { column }
-import server/exports
 import server/http { SignedIn }
-import server/members_sql
 import server/owned
 import server/sheets
 import server/verbs { Verbs }
 import ./entry { Action }
-import ./ledger { Status }
+import ./ledger { Listed, Status }
 
 pub fn add_routes(edit router: http.Router<Text>) {
   router.read("GET /entries", list_entries)
-  router.with(exports.long, group => group.stream("GET /entries.csv", download_entries))
-}
-
-data Listed is csv.Csv, Json, Row {
-  seq: Int,
-  status: Status,
-  occurred_at: Moment,
-  node: Text,
-  action: Action,
-  actor: Text,
-  subject: Text,
-  details: Text,
-  prev_hash: Text,
-  hash: Text,
-  received_at: Moment,
+  router.stream("GET /entries.csv", download_entries)
 }
 
 // `from` and `to` are the first and last days, in UTC, on which the action took place.
@@ -46,12 +29,12 @@ data Search is http.Query {
 }
 
 // The dates aren't part of the filter, since one can't name the year 0, and an entry's time can.
-fn Search.within_dates(self) -> sql.Rows<ledger.Entries> {
+fn Search.within_dates(self, moment: ledger.Mark) -> sql.Rows<ledger.Arrival> {
   if @from is some(first) and @to is some(last) and last < first {
     fail error.bad_request("`to` is before `from`.")
   }
 
-  var rows = ledger.entries()
+  var rows = ledger.entries_at(moment)
   if @from is some(first) { rows = rows.where("occurred_at >= {first.start_of_day()}") }
   if @to is some(last) {
     rows = rows.where("occurred_at <= {last.start_of_day() + 24h - 1us}")
@@ -74,11 +57,12 @@ fn Search.filter(self) -> Filter {
   :all_of(tests)
 }
 
-// The results are in order of number, and then of arrival.
+// Searches the entries as they are now, in order of number and then of arrival.
 fn Search.query(self) -> db_query.Query {
+  now = ledger.mark()
   db_query.build("entries", @filter(), [filters.Sort { path: ["seq"] }], _ => {
     db_query.table(
-      @within_dates(),
+      @within_dates(now),
       fields: [
         column("id", :int),
         column("seq", :int),
@@ -102,30 +86,25 @@ fn list_entries(_: SignedIn<Text>, search: Search, paging: owned.Wanted<200>) ->
   search.query().page<Listed>(paging.page())
 }
 
-// Where a spreadsheet is kept until it has been downloaded.
-pub data Spool { folder: Path }
+// Each page is a query of its own, so a slow download doesn't hold a connection to the database.
+// They all show the same moment, or a sheet could have a verified entry and not the one before it.
+fn download_entries(_: SignedIn<Text>, edit out: http.Stream, search: Search) {
+  query = tasks.limit_waits(query_limit, () => search.query())
+  out.send_with(http.bytes(200, sheets.content_type, []).as_attachment("entries.csv"), to => {
+    var sheet = csv.Writer.for_people(','), wanted = db.PageRequest { limit: 500 }
+    to.add("\u{feff}")  // Without this mark, Excel garbles letters that aren't ASCII.
+    sheet.write_header<Listed>()
+    loop {
+      page = tasks.limit_waits(query_limit, () => query.page<Listed>(wanted))
+      for listed in page.items {
+        sheet.write_record(listed) catch _ { panic("the header has a column for each field") }
+      }
 
-// The rows are read from one snapshot into a file, so a sheet shows the chain as it was at one
-// moment, and a slow download doesn't hold a connection to the database.
-fn download_entries(caller: SignedIn<Text>, edit out: http.Stream, search: Search) {
-  query = search.query()
-  exports.send_with(
-    settings.Given<Spool>.get().folder,
-    caller.id,
-    exports.File { name: "entries.csv", content_type: sheets.content_type },
-    spool => {
-      var sheet = csv.Writer.for_people(',')
-      sheet.write_header<Listed>()
-      sheets.add(edit spool, edit sheet)
-      db.each_batch(query.select<Listed>(), (batch: List<Listed>) => {
-        for listed in batch {
-          sheet.write_record(listed) catch _ { panic("the header has a column for each field") }
-        }
-
-        sheets.add(edit spool, edit sheet)
-      })
-    },
-    () => members_sql.get(caller.id) is some(member) and not member.disabled,
-    edit out,
-  )
+      to.add(sheet.take_text())
+      wanted.after = some(page.next else break)
+    }
+  })
 }
+
+// A download has no time limit, but shouldn't wait long for a database that has stopped answering.
+const query_limit = 30s

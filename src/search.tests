@@ -1,5 +1,7 @@
+import json
 import keys
 import server/scenarios { TestClient, anonymous }
+import server/test_db
 import ./entry { Entry }
 import ./scenes { honest_chain, new_auditor, new_node, post, with_server }
 
@@ -101,5 +103,18 @@ test "an entry's text can't run as a formula, or break out of its cell" {
     _ = post(new_node("eu"), sly)
     [_, cells] = sheet_rows(new_auditor("ann"), "") else panic("one entry matches")
     expect cells[5] == "'=1+1" and cells[7] == sly.details
+  })
+}
+
+test "a download's later pages show the moment at which it began" {
+  with_server(() => {
+    (eu, entries) = (new_node("eu"), honest_chain(4))
+    for at in [0, 2] { _ = post(eu, entries[at]) }
+    with db.Pool = db.new_pool(), db.Db = test_db.of_scene() {
+      query = Search {}.query()
+      for at in [1, 3] { expect post(eu, entries[at]).status() == 200 }
+      shown = query.page<Listed>(db.PageRequest { limit: 10 }).items
+      expect shown.map(listed => "{listed.seq} {listed.status}") == ["1 verified", "3 waiting"]
+    }
   })
 }

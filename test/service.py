@@ -41,7 +41,7 @@ class Client:
 @contextlib.contextmanager
 def running(port=FIRST_PORT):
     """Starts a copy of the server, and kills it without warning afterward."""
-    settings = {"PORT": str(port), "DATA": f"data-{port}", "ADMIN_NAME": "admin", "ADMIN_PASSWORD": PASSWORD}
+    settings = {"PORT": str(port), "ADMIN_NAME": "admin", "ADMIN_PASSWORD": PASSWORD}
     server = subprocess.Popen([os.environ["PROGRAM"]], env={**os.environ, **settings})
     try:
         deadline = time.monotonic() + 300
