@@ -6,8 +6,9 @@ import sql { Row }
 // The newest verified entry. An empty chain's head is number 0.
 pub data Head is Json, Row { seq: Size, hash: Text }
 
-// What the rules need to know of a stored entry. Several may claim one `seq`, so each has an `id`.
-// It's intact if its contents still give the hash that it was stored with.
+// What the rules need to know of a stored entry. Several may claim one `seq`, so each has an `id`,
+// which rises in order of arrival. It's intact if its contents still give the hash that it was
+// stored with.
 pub data Link { id: Int, seq: Size, prev_hash: Text, hash: Text, is_intact: Bool }
 
 // What becomes of some waiting entries. Those in none of the lists go on waiting.
@@ -46,10 +47,16 @@ spec fn could_follow(head: Head, link: Link) -> Bool {
   link.is_intact and link.seq == head.seq + 1 and link.prev_hash == head.hash
 }
 
-// Moves the head as far as the waiting entries allow. If two could take one place, the earlier in
-// the list does.
+// Whether `rival` could have had the place in the chain that `winner` has.
+spec fn is_rival(winner: Link, rival: Link) -> Bool {
+  rival.is_intact and rival.seq == winner.seq and rival.prev_hash == winner.prev_hash
+}
+
+spec fn times_listed(links: [Link], id: Int) -> Int { links.count(link => link.id == id) }
+
+// Moves the head as far as the waiting entries allow.
 pub fn advance(head: Head, waiting: [Link]) -> Outcome {
-  require waiting.is_sorted_by(link => link.seq)
+  require waiting.is_sorted_by(link => (link.seq, link.id))
 
   // The head stands on an unbroken chain of entries that were received, and can go no higher.
   claim is_unbroken(head, result.verified, result.head)
@@ -61,6 +68,21 @@ pub fn advance(head: Head, waiting: [Link]) -> Outcome {
     if missing > head.seq and not waiting.any(link => link.seq == missing and link.is_intact) {
       result.head.seq < missing
     }
+  }
+
+  // Of the entries that could take one place, the first to arrive does.
+  claim every winner in result.verified {
+    every rival in waiting {
+      if is_rival(winner, rival) { winner.id <= rival.id }
+    }
+  }
+
+  // An entry that's in the batch once is at most one of verified, rejected and dropped.
+  claim every id: Int {
+    times_listed(result.verified, id)
+        + times_listed(result.rejected, id)
+        + times_listed(result.dropped, id)
+      <= times_listed(waiting, id)
   }
 
   // What's dropped is damaged and above the head, and nothing damaged is left above the new head.

@@ -1,7 +1,8 @@
 fn start() -> Head { Head { seq: 0, hash: "h0" } }
 
+// The ids leave room for other entries to have arrived in between.
 fn honest(seq: Size) -> Link {
-  Link { id: seq, seq, prev_hash: "h{seq - 1}", hash: "h{seq}", is_intact: true }
+  Link { id: 10 * seq, seq, prev_hash: "h{seq - 1}", hash: "h{seq}", is_intact: true }
 }
 
 test "the head stops at a gap, and what's beyond it waits" {
@@ -10,7 +11,7 @@ test "the head stops at a gap, and what's beyond it waits" {
 }
 
 test "a wrong link is rejected, and doesn't keep the right entry out" {
-  wrong = Link { ..honest(2), id: 9, prev_hash: "other", hash: "wrong" }
+  wrong = Link { ..honest(2), id: 15, prev_hash: "other", hash: "wrong" }
   stuck = advance(start(), [honest(1), copy wrong, honest(3)])
   expect stuck.head.seq == 1 and stuck.rejected == [copy wrong]
 
@@ -19,7 +20,7 @@ test "a wrong link is rejected, and doesn't keep the right entry out" {
 }
 
 test "of two entries that link to the head, the first wins" {
-  rival = Link { ..honest(1), id: 9, hash: "rival" }
+  rival = Link { ..honest(1), id: 5, hash: "rival" }
   outcome = advance(start(), [copy rival, honest(1), honest(2)])
   expect outcome.head == Head { seq: 1, hash: "rival" }
   expect outcome.rejected == [honest(1), honest(2)]
