@@ -40,6 +40,8 @@
   number and then of arrival, and include waiting and rejected entries unless `status` is given.
 - A spreadsheet shows one moment. It has a ' before any cell that could run as a formula or be
   changed as a number, so check hashes against `GET /entries`, which is exact.
+- Searches still show an entry that's damaged. If one of its times is before 1000 BC or after the
+  year 11000, which only damage can cause, it's shown as that bound.
 - Revoking a key leaves the entries that it posted. A node is never renamed or removed.
 - A node's name has up to 100 lower-case letters, digits, dots, dashes and underscores, and starts
   with a letter or a digit.

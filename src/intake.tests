@@ -109,6 +109,8 @@ test "odd times and texts are stored exactly" {
       "2027-01-01T00:30:00.123456789+02:00",
       "2016-12-31T23:59:60Z",
       "9999-12-31T23:59:59.999999Z",
+      "0000-01-01T00:00:00+23:59",
+      "9999-12-31T23:59:59-23:59",
     ]
 
     var prev_hash = copy first.prev_hash

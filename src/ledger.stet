@@ -43,7 +43,21 @@ pub data Listed is csv.Csv, Json, Row {
   received_at: Moment,
 }
 
-pub data Arrival is Row { id: Int, listed: Listed }
+// `indexed_time` is `occurred_at` just as it's stored, so that a condition on it can use its index.
+pub data Arrival is Row { id: Int, indexed_time: Moment, listed: Listed }
+
+// Every entry, in a form that can always be read. A damaged time may be one that no Moment holds,
+// such as 'infinity'. So a time is kept within bounds that no posted one comes near, and the entry
+// then fails its check like any other.
+fn readable() -> sql.Rows<Arrival> {
+  """
+    select id, seq, status, prev_hash, node, action, actor, subject, details, hash,
+      least(greatest(occurred_at, '1000-01-01Z BC'), '11000-01-01Z') as occurred_at,
+      least(greatest(received_at, '1000-01-01Z BC'), '11000-01-01Z') as received_at,
+      occurred_at as indexed_time
+    from {Entries.rows()}
+    """
+}
 
 // A moment in the chain's history. Ids are given out under the head's lock, so they commit in
 // order.
@@ -61,8 +75,8 @@ pub fn mark() -> Mark {
 pub fn entries_at(moment: Mark) -> sql.Rows<Arrival> {
   """
     select id, seq, occurred_at, node, action, actor, subject, details, prev_hash, hash, received_at,
-      case when seq > {moment.head_seq + 1} then 'waiting' else status end as status
-    from {Entries.rows()} where id <= {moment.last_id}
+      indexed_time, case when seq > {moment.head_seq + 1} then 'waiting' else status end as status
+    from {readable()} as stored where id <= {moment.last_id}
     """
 }
 
@@ -139,8 +153,9 @@ const rechecked_under_head = 1_000
 
 fn check_newest(edit tx: Tx, current: Head) {
   oldest = max(current.seq - rechecked_under_head, 0) + 1
-  stored =
-    tx.all<Stored>("select * from {Entries.rows()} where status = 'verified' and seq >= {oldest}")
+  stored = tx.all<Stored>(
+    "select * from {readable()} as stored where status = 'verified' and seq >= {oldest}"
+  )
   newest: Map<Int, Link> = Map.of(stored, found => (Int(found.entry.seq), found.link()))
   if chain.find_break(current, oldest, newest) is some(seq) {
     intact = maps.count(newest, link => link.is_intact)
@@ -180,7 +195,7 @@ fn settle(edit tx: Tx, start: Head, first_seq: Size, until: Until) -> Head {
   var current = copy start, after_seq = first_seq, after_id = 0
   loop {
     stored = tx.all<Stored>("""
-      select * from {Entries.rows()}
+      select * from {readable()} as stored
       where status = 'waiting' and (seq, id) > ({after_seq}, {after_id})
       order by seq, id limit {batch_size}
       """)

@@ -1,7 +1,9 @@
 import keys
 import server/scenarios { checkpoint, kill, start }
 import server/test_db
-import ./scenes { head_seq, honest_chain, new_node, post, stored, try_sql, with_server }
+import ./scenes {
+  head_seq, honest_chain, new_auditor, new_node, post, stored, try_sql, with_server,
+}
 
 with scenarios
 with Keys, keys.KeyChecks = scenes.fake_keys()
@@ -72,6 +74,45 @@ test "an entry that's damaged while it waits never joins the chain" {
     damage("update entry set actor = 'mallory' where seq = 2")
     expect post(eu, entries[0]).int_at("head.seq") == 1 and scenes.gaps(eu) == "2-2"
     expect post(eu, entries[1]).int_at("head.seq") == 3
+  })
+}
+
+// The first is slightly wrong, and no Moment can hold the others.
+const damaged_times: [Str] = [
+  "2027-01-01T00:00:02.000001Z", "infinity", "-infinity", "200000-01-01",
+]
+
+test "a waiting entry whose time is damaged is dropped, at startup or by a post" {
+  (time, is_restarted) = (damaged_times[each(0..4)], each(false, true))
+  with_server(() => {
+    (eu, entries) = (new_node("eu"), honest_chain(3))
+    for at in [1, 2] { _ = post(eu, entries[at]) }
+    damage("update entry set occurred_at = {time}::text::timestamptz where seq = 2")
+    if is_restarted {
+      start([])
+      expect stored() == "3 waiting"
+    }
+
+    expect post(eu, entries[0]).int_at("head.seq") == 1 and stored() == "1 verified, 3 waiting"
+    expect post(eu, entries[1]).int_at("head.seq") == 3
+  })
+}
+
+// The rival's number is taken by the time that it's judged, so it's kept for good.
+test "a time that can't be read doesn't stop searches or downloads" {
+  with_server(() => {
+    (eu, ann, entries) = (new_node("eu"), new_auditor("ann"), honest_chain(2))
+    _ = post(eu, entries[1])
+    _ = post(eu, Entry { ..copy entries[1], actor: "mallory" })
+    damage("update entry set occurred_at = 'infinity' where actor = 'mallory'")
+    damage("update entry set received_at = '-infinity' where actor = 'ann'")
+    expect post(eu, entries[0]).int_at("head.seq") == 2
+    expect stored() == "1 verified, 2 verified, 2 rejected"
+
+    listed = ann.get("/entries")
+    expect listed.text_at("items.1.received_at") == "-000999-01-01T00:00:00.000Z"
+    expect listed.text_at("items.2.occurred_at") == "+011000-01-01T00:00:00.000Z"
+    expect ann.get("/entries.csv").body.lines().size == 4
   })
 }
 

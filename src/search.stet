@@ -35,9 +35,9 @@ fn Search.within_dates(self, moment: ledger.Mark) -> sql.Rows<ledger.Arrival> {
   }
 
   var rows = ledger.entries_at(moment)
-  if @from is some(first) { rows = rows.where("occurred_at >= {first.start_of_day()}") }
+  if @from is some(first) { rows = rows.where("indexed_time >= {first.start_of_day()}") }
   if @to is some(last) {
-    rows = rows.where("occurred_at <= {last.start_of_day() + 24h - 1us}")
+    rows = rows.where("indexed_time <= {last.start_of_day() + 24h - 1us}")
   }
 
   rows
