@@ -33,7 +33,10 @@
 - An entry that was told `waiting` may be rejected or dropped later. A node should keep each entry
   until the head has passed it, and can post it again to learn its status.
 - A waiting entry is damaged if its contents no longer give its stored hash. It's dropped and logged
-  at startup, or sooner if a post comes across it.
+  at startup, or sooner if a post comes across it. But if its number has been taken by then, it's
+  kept as rejected.
+- Posting an entry again replaces a damaged copy that's waiting, and counts as a new arrival. It
+  never changes a verified or rejected copy.
 - The post that fills a gap verifies everything behind it in one transaction, which may take up to
   30 minutes. Meanwhile reads go on, and other posts wait or get 503.
 - A search's dates are days of `occurred_at` in UTC, and include both ends. Results are in order of

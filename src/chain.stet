@@ -22,11 +22,15 @@ pub data Outcome {
 // Whether some entry between the head and this number has yet to be verified.
 pub fn Head.is_short_of(self, seq: Size) -> Bool { seq > @seq + 1 }
 
+pub fn Head.should_drop(self, waiting: Link) -> Bool {
+  waiting.seq > @seq and not waiting.is_intact
+}
+
 type Verdict = verify | reject | drop | wait
 
 fn judge(head: Head, link: Link) -> Verdict {
+  if head.should_drop(link) { return :drop }
   if link.seq <= head.seq { return :reject }
-  if not link.is_intact { return :drop }
   if head.is_short_of(link.seq) { return :wait }
   if link.prev_hash == head.hash { :verify } else { :reject }
 }

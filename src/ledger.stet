@@ -100,10 +100,14 @@ pub fn gaps() -> sql.Rows<Gap> {
 
 pub data Receipt is Json { seq: Int, hash: Text, status: Status, head: Head }
 
-// Stores an entry, unless it's stored already, and moves the head as far as it can then go.
+// Stores an entry, unless it's stored intact already, and moves the head as far as it can then go.
 pub fn record(edit tx: Tx, new: Entry) -> Receipt {
   hash = new.hash()
   var current = lock_head(edit tx)
+  if waiting_copy(edit tx, new.seq, hash) is some(link) and current.should_drop(link) {
+    drop(edit tx, link)
+  }
+
   tx.execute("""
     insert into {Entries.rows()}
       (seq, prev_hash, node, action, actor, subject, details, occurred_at, hash)
@@ -120,6 +124,13 @@ pub fn record(edit tx: Tx, new: Entry) -> Receipt {
   )
 
   Receipt { seq: new.seq, hash, status, head: current }
+}
+
+fn waiting_copy(edit tx: Tx, seq: Size, hash: Str) -> Link? {
+  tx.one<Stored>("""
+    select * from {readable()} as stored where status = 'waiting' and seq = {seq} and hash = {hash}
+    """)
+    ?.link()
 }
 
 // Rechecks every waiting entry, drops those that are damaged, and returns the head. If the chain
@@ -217,10 +228,12 @@ fn settle(edit tx: Tx, start: Head, first_seq: Size, until: Until) -> Head {
 fn save(edit tx: Tx, outcome: Outcome) {
   set_status(edit tx, outcome.verified, :verified)
   set_status(edit tx, outcome.rejected, :rejected)
-  for link in outcome.dropped {
-    tx.execute("delete from {Entries.rows()} where id = {link.id}")
-    tx.log_after_commit("dropped entry {link.seq}, whose contents don't match its hash")
-  }
+  for link in outcome.dropped { drop(edit tx, link) }
+}
+
+fn drop(edit tx: Tx, link: Link) {
+  tx.execute("delete from {Entries.rows()} where id = {link.id}")
+  tx.log_after_commit("dropped entry {link.seq}, whose contents don't match its hash")
 }
 
 fn set_status(edit tx: Tx, links: [Link], status: Status) {

@@ -116,6 +116,58 @@ test "a time that can't be read doesn't stop searches or downloads" {
   })
 }
 
+test "posting an entry again replaces its damaged copy" {
+  damages: [Sql] = [
+    "update entry set actor = 'mallory'",
+    "update entry set prev_hash = ''",
+    "update entry set occurred_at = 'infinity'",
+  ]
+
+  statement = damages[each(0..3)]
+  with_server(() => {
+    (eu, entries) = (new_node("eu"), honest_chain(2))
+    _ = post(eu, entries[1])
+    damage(statement)
+    since = checkpoint()
+    expect post(eu, entries[1]).status() == 202 and stored() == "2 waiting"
+    expect since.was_logged("dropped entry 2")
+    start([])
+    expect post(eu, entries[0]).int_at("head.seq") == 2
+  })
+}
+
+test "a damaged copy just after the head doesn't keep the entry out" {
+  with_server(() => {
+    (eu, entries) = (new_node("eu"), honest_chain(1))
+    insert_waiting(entries)
+    damage("update entry set actor = 'mallory'")
+    expect post(eu, entries[0]).status() == 200 and stored() == "1 verified"
+  })
+}
+
+test "posting an entry again keeps its turn, unless its copy was damaged" {
+  is_damaged = each(false, true)
+  with_server(() => {
+    (eu, entries) = (new_node("eu"), honest_chain(2))
+    rival = Entry { ..copy entries[1], actor: "bo" }
+    expect post(eu, entries[1]).status() == 202 and post(eu, rival).status() == 202
+    if is_damaged { damage("update entry set subject = '' where actor = 'ann'") }
+    expect post(eu, entries[1]).status() == 202
+    expect post(eu, entries[0]).text_at("head.hash")
+      == if is_damaged { rival.hash() } else { entries[1].hash() }
+  })
+}
+
+test "posting an entry again leaves a verified copy alone, even a damaged one" {
+  with_server(() => {
+    (eu, first) = (new_node("eu"), honest_chain(1)[0])
+    _ = post(eu, first)
+    damage("update entry set actor = 'mallory'")
+    expect post(eu, first).status() == 200
+    expect test_db.rows("select actor || ' ' || status from entry") == [["mallory verified"]]
+  })
+}
+
 test "more rivals for one number than fit in a batch don't keep the right entry out" {
   with_server(() => {
     (eu, entries) = (new_node("eu"), honest_chain(2))
