@@ -83,6 +83,7 @@ pub fn entries_at(moment: Mark) -> sql.Rows<Arrival> {
 pub data Gap is Json, Row { first: Int, last: Int }
 
 // The runs of numbers above the head, up to the highest ever received, for which no entry waits.
+// An entry that waits outside that range has a damaged number.
 pub fn gaps() -> sql.Rows<Gap> {
   """
     select previous + 1 as first, seq - 1 as last
@@ -91,6 +92,8 @@ pub fn gaps() -> sql.Rows<Gap> {
       from (
         select seq from {Heads.rows()}
         union all select seq from {Entries.rows()} where status = 'waiting'
+          and seq > (select seq from {Heads.rows()})
+          and seq <= (select highest_seq from {Heads.rows()})
         union all select highest_seq + 1 from {Heads.rows()}
       ) as held
     ) as neighbors
@@ -118,7 +121,7 @@ pub fn record(edit tx: Tx, new: Entry) -> Receipt {
 
   if not current.is_short_of(new.seq) { current = settle(edit tx, current, new.seq, :first_gap) }
 
-  save_head(edit tx, current)
+  save_head(edit tx, current, new.seq)
   status = row.required(
     tx.one<Status>("select status from {Entries.rows()} where seq = {new.seq} and hash = {hash}")
   )
@@ -140,7 +143,10 @@ pub fn recover(edit tx: Tx) -> Head {
   check_count(edit tx, start)
   check_newest(edit tx, start)
   current = settle(edit tx, start, 1, :end)
-  save_head(edit tx, current)
+
+  // This comes after the drops, so that a number which was itself damaged isn't listed as a gap.
+  highest = row.required(tx.one<Int>("select coalesce(max(seq), 0) from {Entries.rows()}"))
+  save_head(edit tx, current, highest)
   current
 }
 
@@ -176,11 +182,10 @@ fn check_newest(edit tx: Tx, current: Head) {
   }
 }
 
-// This comes after any drops, so that a number which was itself damaged isn't listed as a gap.
-fn save_head(edit tx: Tx, current: Head) {
+fn save_head(edit tx: Tx, current: Head, received_seq: Int) {
   tx.execute("""
     update {Heads.rows()} set seq = {current.seq}, hash = {current.hash},
-      highest_seq = greatest(highest_seq, (select max(seq) from {Entries.rows()}))
+      highest_seq = greatest(highest_seq, {received_seq}, {current.seq})
     """)
 }
 

@@ -67,6 +67,18 @@ test "an entry whose number was damaged is a gap at its true number alone" {
   })
 }
 
+test "a number that's damaged while the server runs makes no false gap" {
+  damaged_seq = each(1, 9000)
+  with_server(() => {
+    (eu, entries) = (new_node("eu"), honest_chain(7))
+    for seq in [1, 2, 3, 5] { _ = post(eu, entries[seq - 1]) }
+    damage("update entry set seq = {damaged_seq} where seq = 5")
+    expect post(eu, entries[6]).status() == 202 and scenes.gaps(eu) == "4-6"
+    start([])
+    expect scenes.gaps(eu) == "4-6"
+  })
+}
+
 test "an entry that's damaged while it waits never joins the chain" {
   with_server(() => {
     (eu, entries) = (new_node("eu"), honest_chain(3))
