@@ -4,9 +4,9 @@
 - **What if two entries claim one number, and both link to the entry before it?** The first to
   arrive is verified, and the other is kept as rejected, even if a longer run of entries builds on
   it. Choosing the longer run would let a node rewrite history.
-- **What if an entry at or below the head is found damaged or missing at startup?** Recovery may not
-  remove it, and the head may not stand on it. So the service refuses to start, changes nothing and
-  logs why. An operator has to restore the database.
+- **What if the head, or an entry at or below it, is found damaged or missing at startup?** Recovery
+  may not remove that entry, and the head may not stand on it. So the service refuses to start,
+  changes nothing and logs why. An operator has to restore the database.
 - **How many are "the newest entries"?** Every entry that's waiting, and the 1,000 verified entries
   that end at the head. Older ones are only counted.
 - **Can a gap be written off?** No. An entry with a mistaken, far too high number leaves a gap that

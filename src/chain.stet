@@ -3,6 +3,9 @@
 import json { Json }
 import sql { Row }
 
+// What the first entry holds in place of an earlier one's hash.
+const zero_hash: Text = "0".repeat(64)
+
 // The newest verified entry. An empty chain's head is number 0.
 pub data Head is Json, Row { seq: Size, hash: Text }
 
@@ -123,14 +126,20 @@ pub fn advance(head: Head, waiting: [Link]) -> Outcome {
 }
 
 // Whether entry `seq` is there and intact, and is the one that the head or the next entry names.
+// Number 0 stands for the start of the chain.
 spec fn is_in_place(head: Head, verified: Map<Int, Link>, seq: Int) -> Bool {
+  if seq == 0 and head.seq == 0 { return head.hash == zero_hash }
+  if seq == 0 {
+    return verified.get(1) is some(first) and first.prev_hash == zero_hash
+  }
+
   link = verified.get(seq) else return false
   if seq == head.seq { return link.is_intact and link.hash == head.hash }
   link.is_intact and verified.get(seq + 1) is some(next) and next.prev_hash == link.hash
 }
 
 // Follows the chain back from the head to `oldest`, and returns the number at which it breaks.
-pub fn find_break(head: Head, oldest: Int, verified: Map<Int, Link>) -> Int? {
+pub fn find_break(head: Head, oldest: Size, verified: Map<Int, Link>) -> Int? {
   claim if result is some(seq) {
     oldest <= seq <= head.seq and not is_in_place(head, verified, seq)
   }
@@ -141,6 +150,10 @@ pub fn find_break(head: Head, oldest: Int, verified: Map<Int, Link>) -> Int? {
 
   var expected: Str = head.hash
   for seq in reverse oldest..head.seq + 1 {
+    if seq == 0 {
+      return if expected == zero_hash { none } else { 0 }
+    }
+
     link = verified.get(seq) else return seq
     if not link.is_intact or link.hash != expected { return seq }
     expected = link.prev_hash

@@ -37,7 +37,7 @@ test "a damaged entry at or below the head isn't dropped" {
   expect advance(Head { seq: each(3, 4), hash: "h" }, [damaged]).dropped.is_empty()
 }
 
-fn break_in(links: [Link], oldest: Int = 1) -> Int? {
+fn break_in(links: [Link], oldest: Size = 1) -> Int? {
   find_break(Head { seq: 3, hash: "h3" }, oldest, Map.of(links, link => (Int(link.seq), copy link)))
 }
 
@@ -48,3 +48,7 @@ expect break_in([honest(1), honest(2)]) == 3
 expect break_in([honest(1), Link { ..honest(2), is_intact: false }, honest(3)]) == 2
 expect break_in([honest(1), Link { ..honest(2), hash: "rewritten" }, honest(3)]) == 2
 expect find_break(start(), 1, Map()) is none
+expect break_in([honest(1), honest(2), honest(3)], oldest: 0) == 0
+
+expect break_in([Link { ..honest(1), prev_hash: zero_hash }, honest(2), honest(3)], oldest: 0)
+  is none

@@ -26,7 +26,8 @@ pub fn head(edit tx: Tx) -> Head {
 }
 
 fn lock_head(edit tx: Tx) -> Head {
-  row.required(tx.one<Head>("select seq, hash from {Heads.rows()} for update"))
+  tx.one<Head>("select seq, hash from {Heads.rows()} for update")
+    else fail error.other("the head's row is missing")
 }
 
 pub data Listed is csv.Csv, Json, Row {
@@ -169,7 +170,12 @@ fn check_count(edit tx: Tx, current: Head) {
 const rechecked_under_head = 1_000
 
 fn check_newest(edit tx: Tx, current: Head) {
-  oldest = max(current.seq - rechecked_under_head, 0) + 1
+  oldest = if current.seq > rechecked_under_head {
+    current.seq - rechecked_under_head + 1
+  } else {
+    0
+  }
+
   stored = tx.all<Stored>(
     "select * from {readable()} as stored where status = 'verified' and seq >= {oldest}"
   )

@@ -2,18 +2,11 @@ import keys
 import server/scenarios { checkpoint, kill, start }
 import server/test_db
 import ./scenes {
-  head_seq, honest_chain, new_auditor, new_node, post, stored, try_sql, with_server,
+  damage, head_seq, honest_chain, new_auditor, new_node, post, stored, try_sql, with_server,
 }
 
 with scenarios
 with Keys, keys.KeyChecks = scenes.fake_keys()
-
-// Damages the tables as a failing disk or a bad restore could, which no rule would stop.
-fn damage(statement: Sql) {
-  expect try_sql("alter table entry disable trigger user")
-  expect try_sql(statement)
-  expect try_sql("alter table entry enable trigger user")
-}
 
 // Stores entries as if their posts had been cut off before they were judged.
 fn insert_waiting(entries: [Entry]) {
@@ -194,24 +187,124 @@ test "more rivals for one number than fit in a batch don't keep the right entry 
   })
 }
 
-test "if the chain under the head is damaged, the server doesn't start, and removes nothing" {
+// Every row of the chain's tables, with all of its columns.
+fn all_rows() -> List<List<Text?>> {
+  test_db.rows("select entry::text from entry union all select head::text from head order by 1")
+}
+
+fn expect_refusal_to_start(reason: Str) {
+  (before, since) = (all_rows(), checkpoint())
+  start([])
+  expect since.exit_codes() == [1] and since.was_logged(reason)
+  expect all_rows() == before
+}
+
+// Changes an entry together with its stored hash, so that it looks intact.
+fn rewrite(forged: Entry) {
+  damage("""
+    update entry set actor = {forged.actor}, prev_hash = {forged.prev_hash}, hash = {forged.hash()}
+    where seq = {forged.seq}
+    """)
+}
+
+test "if the head or the chain under it is damaged, the server doesn't start, and changes nothing" {
   cases: [(Sql, Str)] = [
     ("update entry set subject = '' where seq = 3", "broken at verified entry 3"),
     ("update entry set subject = '' where seq = 1", "broken at verified entry 1"),
+    ("update entry set occurred_at = 'infinity' where seq = 2", "broken at verified entry 2"),
+    ("update entry set status = 'waiting' where seq = 3", "2 entries are verified, up to 2"),
+    ("update entry set status = 'verified' where seq = 5", "4 entries are verified, up to 5"),
     ("delete from entry where seq = 3", "2 entries are verified, up to 2"),
     ("delete from entry where seq = 2", "2 entries are verified, up to 3"),
+    ("update head set hash = repeat('f', 64)", "broken at verified entry 3"),
+    ("update head set seq = 2, hash = (select hash from entry where seq = 2)", "the head is at 2"),
+    ("update head set seq = 5, hash = (select hash from entry where seq = 5)", "the head is at 5"),
+    ("update head set seq = 0, hash = repeat('0', 64)", "the head is at 0"),
+    ("delete from head", "the head's row is missing"),
   ]
 
-  (statement, logged) = cases[each(0..4)]
+  (statement, logged) = cases[each(0..cases.size)]
   with_server(() => {
     (eu, entries) = (new_node("eu"), honest_chain(5))
     for seq in [1, 2, 3, 5] { _ = post(eu, entries[seq - 1]) }
     kill()
     damage(statement)
     damage("update entry set subject = '' where seq = 5")
-    (before, since) = (stored(), checkpoint())
+    expect_refusal_to_start(logged)
+  })
+}
+
+test "a verified entry that's rewritten together with its hash stops the server from starting" {
+  seq = each(1..=3)
+  with_server(() => {
+    (eu, entries) = (new_node("eu"), honest_chain(3))
+    for sent in entries { _ = post(eu, sent) }
+    kill()
+    rewrite(Entry { ..copy entries[seq - 1], actor: "mallory" })
+    expect_refusal_to_start("broken at verified entry {seq}, and 3 of the newest 3 are intact")
+  })
+}
+
+test "a chain that doesn't begin with the hash of zeros stops the server from starting" {
+  is_empty = each(true, false)
+  with_server(() => {
+    first = honest_chain(1)[0]
+    forged = Entry { ..copy first, prev_hash: "f".repeat(64) }
+    if is_empty {
+      damage("update head set hash = {forged.prev_hash}")
+    } else {
+      _ = post(new_node("eu"), first)
+      rewrite(forged)
+      damage("update head set hash = {forged.hash()}")
+    }
+
+    kill()
+    expect_refusal_to_start("broken at verified entry 0")
+  })
+}
+
+test "startup rechecks the 1,000 verified entries that end at the head, and counts the rest" {
+  set_time_limit(2m)
+  with_server(() => {
+    (eu, entries) = (new_node("eu"), honest_chain(1_002))
+    insert_waiting(entries)
     start([])
-    expect since.exit_codes() == [1] and since.was_logged(logged)
-    expect stored() == before
+    damage("update entry set actor = 'mallory' where seq = 2")
+    before = all_rows()
+    start([])
+    expect head_seq(eu) == 1_002 and all_rows() == before
+
+    kill()
+    damage("update entry set actor = 'mallory' where seq = 3")
+    expect_refusal_to_start("broken at verified entry 3, and 999 of the newest 1000 are intact")
+    rewrite(Entry { ..copy entries[2], actor: "mallory" })
+    expect_refusal_to_start("broken at verified entry 3, and 1000 of the newest 1000 are intact")
+
+    rewrite(entries[2])
+    damage("delete from entry where seq = 1")
+    expect_refusal_to_start("1001 entries are verified, up to 1002")
+  })
+}
+
+test "if the head's hash is damaged while the server runs, the next entry isn't rejected for it" {
+  with_server(() => {
+    (eu, entries) = (new_node("eu"), honest_chain(2))
+    _ = post(eu, entries[0])
+    damage("update head set hash = repeat('f', 64)")
+    expect post(eu, entries[1]).status() == 500 and stored() == "1 verified"
+    expect post(eu, Entry { ..copy entries[1], prev_hash: "f".repeat(64) }).status() == 500
+
+    damage("update head set hash = {entries[0].hash()}")
+    expect post(eu, entries[1]).status() == 200 and stored() == "1 verified, 2 verified"
+  })
+}
+
+test "recovery restores a highest number that was damaged to a lower one" {
+  with_server(() => {
+    eu = new_node("eu")
+    _ = post(eu, honest_chain(3)[2])
+    damage("update head set highest_seq = 0")
+    start([])
+    expect scenes.gaps(eu) == "1-2"
   })
 }

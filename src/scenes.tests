@@ -108,3 +108,12 @@ pub fn try_sql(statement: Sql) -> Bool {
 
   true
 }
+
+// Damages the tables as a failing disk or a bad restore could, which no rule would stop.
+pub fn damage(statement: Sql) {
+  expect try_sql("alter table entry disable trigger user")
+  expect try_sql("alter table head disable trigger user")
+  expect try_sql(statement)
+  expect try_sql("alter table entry enable trigger user")
+  expect try_sql("alter table head enable trigger user")
+}
