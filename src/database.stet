@@ -95,5 +95,41 @@ pub Migrations is db.Schema {
         create index entry_by_time on entry (occurred_at)
         """,
     ),
+    // These two are checked at each commit too. As db_rules they made a long backlog a third slower
+    // to verify, and they need none of its turn-taking, since the head never falls.
+    //
+    // A transaction that verifies an entry has to move the head up to it, and one that rejects an
+    // entry has to leave the head where that entry could never follow it.
+    db.step(
+      "head_has_reached_settled_entry",
+      """
+        create function head_has_reached_settled_entry() returns trigger language plpgsql as $$
+        begin
+          if exists (
+            select 1 from head
+            where new.seq <= head.seq
+              or (new.status = 'rejected' and new.seq = head.seq + 1 and new.prev_hash <> head.hash))
+          then return null; end if;
+          raise check_violation using message = 'an entry was settled before the head reached it';
+        end $$;
+        create constraint trigger head_has_reached_settled_entry after update on entry
+          initially deferred for each row when (new.status <> 'waiting')
+          execute function head_has_reached_settled_entry()
+        """,
+    ),
+    db.step(
+      "head_never_stops_short",
+      """
+        create function head_never_stops_short() returns trigger language plpgsql as $$
+        begin
+          if not exists (select 1 from entry where status = 'waiting' and seq = new.seq + 1)
+          then return null; end if;
+          raise check_violation using message = 'the head stopped before an entry that is waiting';
+        end $$;
+        create constraint trigger head_never_stops_short after update on head
+          initially deferred for each row when (new.seq <> old.seq)
+          execute function head_never_stops_short()
+        """,
+    ),
   ]
 }

@@ -1,7 +1,8 @@
 import keys
 import server/scenarios
 import ./entry { Entry }
-import ./scenes { honest_chain, new_node, post, stored, try_sql, with_server }
+import ./ledger { insert_waiting }
+import ./scenes { head_seq, honest_chain, new_node, post, stored, try_sql, with_server }
 
 with scenarios
 with Keys, keys.KeyChecks = scenes.fake_keys()
@@ -27,11 +28,63 @@ test "the database refuses a write that would break the chain" {
 
     expect not try_sql("update head set seq = 1, hash = (select hash from entry where seq = 1)")
     expect not try_sql("update head set seq = 4, hash = (select hash from entry where seq = 4)")
+    expect not try_sql("update head set seq = 5, hash = (select hash from entry where seq = 5)")
     expect not try_sql("update head set hash = (select hash from entry where status = 'rejected')")
     expect not try_sql("delete from head")
+    expect not try_sql("truncate entry") and not try_sql("truncate head")
     expect stored() == before
 
     expect try_sql("update entry set actor = 'bo' where seq = 4")
     expect try_sql("delete from entry where seq = 5")
   })
+}
+
+test "the database refuses a head that lags, and the rejection of an entry that could still join" {
+  with_server(() => {
+    (eu, entries) = (new_node("eu"), honest_chain(4))
+    insert_waiting([copy entries[0], copy entries[1], copy entries[3]])
+    expect not try_sql("update entry set status = 'verified' where seq = 1")
+    expect not try_verifying(up_to: 2, head_at: 1)
+    expect not try_verifying(up_to: 1, head_at: 1)
+    expect not try_verifying(up_to: 4, head_at: 4)
+    expect not try_sql("update entry set status = 'rejected' where seq = 1")
+    expect not try_sql("update entry set status = 'rejected' where seq = 4")
+    expect head_seq(eu) == 0 and stored() == "1 waiting, 2 waiting, 4 waiting"
+
+    expect try_verifying(up_to: 2, head_at: 2)
+    expect head_seq(eu) == 2 and stored() == "1 verified, 2 verified, 4 waiting"
+  })
+}
+
+// Each of these keeps the head level with the verified entries, so only a link is at fault.
+test "the database refuses a verified entry that doesn't hold the hash of the one before it" {
+  seq = each(1, 2)
+  with_server(() => {
+    _ = new_node("eu")
+    var entries = honest_chain(seq)
+    entries[seq - 1].prev_hash = "f".repeat(64)
+    insert_waiting(entries)
+    expect not try_verifying(up_to: seq, head_at: seq)
+    expect try_sql(
+      "update entry set prev_hash = {honest_chain(seq)[seq - 1].prev_hash} where seq = {seq}"
+    )
+    expect try_verifying(up_to: seq, head_at: seq)
+  })
+}
+
+test "the database refuses a second verified entry for one number" {
+  with_server(() => {
+    first = honest_chain(1)[0]
+    _ = post(new_node("eu"), first)
+    insert_waiting([Entry { ..first, actor: "mallory" }])
+    expect not try_sql("update entry set status = 'verified' where status = 'waiting'")
+    expect try_sql("update entry set status = 'rejected' where status = 'waiting'")
+  })
+}
+
+fn try_verifying(up_to: Int, head_at: Int) -> Bool {
+  try_sql("""
+    with verified as (update entry set status = 'verified' where seq <= {up_to} returning seq, hash)
+    update head set (seq, highest_seq, hash) = (select seq, seq, hash from verified where seq = {head_at})
+    """)
 }

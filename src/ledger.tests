@@ -9,7 +9,7 @@ with scenarios
 with Keys, keys.KeyChecks = scenes.fake_keys()
 
 // Stores entries as if their posts had been cut off before they were judged.
-fn insert_waiting(entries: [Entry]) {
+pub fn insert_waiting(entries: [Entry]) {
   with db.Pool = db.new_pool(), db.Db = test_db.of_scene() {
     rows = entries.map(each_entry => Unjudged { entry: each_entry, hash: each_entry.hash() })
     _ = db.transaction(tx => tx.insert_all(Entries.rows(), rows))
