@@ -40,7 +40,7 @@ fn judge(head: Head, link: Link) -> Verdict {
 
 // Whether `links` are intact, and lead from `start` to `end` with no number missing, each holding
 // the hash of the one before it.
-spec fn is_unbroken(start: Head, links: [Link], end: Head) -> Bool {
+pub spec fn is_unbroken(start: Head, links: [Link], end: Head) -> Bool {
   end.seq == start.seq + links.size
     and end.hash == (if links.size == 0 { start.hash } else { links[links.size - 1].hash })
     and every i in 0..links.size {
@@ -50,13 +50,17 @@ spec fn is_unbroken(start: Head, links: [Link], end: Head) -> Bool {
     }
 }
 
-spec fn could_follow(head: Head, link: Link) -> Bool {
+pub spec fn could_follow(head: Head, link: Link) -> Bool {
   link.is_intact and link.seq == head.seq + 1 and link.prev_hash == head.hash
 }
 
 // Whether `rival` could have had the place in the chain that `winner` has.
-spec fn is_rival(winner: Link, rival: Link) -> Bool {
+pub spec fn is_rival(winner: Link, rival: Link) -> Bool {
   rival.is_intact and rival.seq == winner.seq and rival.prev_hash == winner.prev_hash
+}
+
+pub spec fn has_verdict(outcome: Outcome, link: Link) -> Bool {
+  outcome.verified.has(link) or outcome.rejected.has(link) or outcome.dropped.has(link)
 }
 
 spec fn times_listed(links: [Link], id: Int) -> Int { links.count(link => link.id == id) }
@@ -104,9 +108,7 @@ pub fn advance(head: Head, waiting: [Link]) -> Outcome {
   // An entry that might yet join the chain is never rejected, and no other is left waiting.
   claim every link in result.rejected { waiting.has(link) and link.seq <= result.head.seq + 1 }
   claim every link in waiting {
-    if link.seq <= result.head.seq + 1 {
-      result.verified.has(link) or result.rejected.has(link) or result.dropped.has(link)
-    }
+    if link.seq <= result.head.seq + 1 { has_verdict(result, link) }
   }
 
   var outcome = Outcome { head }

@@ -1,5 +1,7 @@
 // The chain as it's stored. No other module can write to its tables, and every write here follows
 // `lock_head` in the same transaction.
+part settling
+
 import csv
 import error
 import json { Json }
@@ -205,50 +207,4 @@ fn Stored.link(self) -> Link {
     hash: @hash,
     is_intact: @entry.hash() == @hash,
   }
-}
-
-// Any number of entries may be waiting, so they're read this many at a time.
-const batch_size = 256
-
-type Until = first_gap | end
-
-// Judges the waiting entries from `first_seq` on, and returns the new head.
-fn settle(edit tx: Tx, start: Head, first_seq: Size, until: Until) -> Head {
-  var current = copy start, after_seq = first_seq, after_id = 0
-  loop {
-    stored = tx.all<Stored>("""
-      select * from {readable()} as stored
-      where status = 'waiting' and (seq, id) > ({after_seq}, {after_id})
-      order by seq, id limit {batch_size}
-      """)
-
-    links = stored.map(found => found.link())
-    outcome = chain.advance(current, links)
-    save(edit tx, outcome)
-    current = outcome.head
-
-    last = links.last() else break
-    if links.size < batch_size or (until is :first_gap and current.is_short_of(last.seq)) { break }
-    after_seq = last.seq
-    after_id = last.id
-  }
-
-  current
-}
-
-fn save(edit tx: Tx, outcome: Outcome) {
-  set_status(edit tx, outcome.verified, :verified)
-  set_status(edit tx, outcome.rejected, :rejected)
-  for link in outcome.dropped { drop(edit tx, link) }
-}
-
-fn drop(edit tx: Tx, link: Link) {
-  tx.execute("delete from {Entries.rows()} where id = {link.id}")
-  tx.log_after_commit("dropped entry {link.seq}, whose contents don't match its hash")
-}
-
-fn set_status(edit tx: Tx, links: [Link], status: Status) {
-  if links.is_empty() { return }
-  ids = links.map(link => link.id)
-  tx.execute("update {Entries.rows()} set status = {status} where id = any({ids})")
 }

@@ -187,6 +187,20 @@ test "more rivals for one number than fit in a batch don't keep the right entry 
   })
 }
 
+test "the first to arrive wins a number, wherever a batch ends among its rivals" {
+  wrong_links = each(batch_size - 3..=batch_size)
+  with_server(() => {
+    (eu, entries) = (new_node("eu"), honest_chain(3))
+    _ = post(eu, entries[2])
+    insert_waiting(List.filled_by(wrong_links, n => Entry { ..copy entries[1], prev_hash: "{n}" }))
+    _ = post(eu, entries[1])
+    _ = post(eu, Entry { ..copy entries[1], actor: "mallory" })
+    expect post(eu, entries[0]).text_at("head.hash") == entries[2].hash()
+    expect stored()
+      == "1 verified, {"2 rejected, ".repeat(wrong_links)}2 verified, 2 rejected, 3 verified"
+  })
+}
+
 // Every row of the chain's tables, with all of its columns.
 fn all_rows() -> List<List<Text?>> {
   test_db.rows("select entry::text from entry union all select head::text from head order by 1")
