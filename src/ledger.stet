@@ -108,20 +108,24 @@ pub data Receipt is Json { seq: Int, hash: Text, status: Status, head: Head }
 
 // Stores an entry, unless it's stored intact already, and moves the head as far as it can then go.
 pub fn record(edit tx: Tx, new: Entry) -> Receipt {
+  // Unless it's beyond a gap, it's judged once it's stored, and so is all that waits behind it.
+  claim before settle(_, _, first_seq, _) { first_seq <= new.seq and insert(new: new) called }
+  claim before save_head(_, saved, _) {
+    (last lock_head returned locked and new.seq > locked.seq + 1 and saved == locked)
+      or (last settle returned settled and saved == settled)
+  }
+
+  claim if succeeds {
+    last save_head(_, saved, _) returned _ and result.head == saved
+  }
+
   hash = new.hash()
   var current = lock_head(edit tx)
   if waiting_copy(edit tx, new.seq, hash) is some(link) and current.should_drop(link) {
     drop(edit tx, link)
   }
 
-  tx.execute("""
-    insert into {Entries.rows()}
-      (seq, prev_hash, node, action, actor, subject, details, occurred_at, hash)
-    values ({new.seq}, {new.prev_hash}, {new.node}, {new.action}, {new.actor}, {new.subject},
-      {new.details}, {new.occurred_at}, {hash})
-    on conflict (seq, hash) do nothing
-    """)
-
+  insert(edit tx, new, hash)
   if not current.is_short_of(new.seq) { current = settle(edit tx, current, new.seq, :first_gap) }
 
   save_head(edit tx, current, new.seq)
@@ -130,6 +134,16 @@ pub fn record(edit tx: Tx, new: Entry) -> Receipt {
   )
 
   Receipt { seq: new.seq, hash, status, head: current }
+}
+
+fn insert(edit tx: Tx, new: Entry, hash: Str) {
+  tx.execute("""
+    insert into {Entries.rows()}
+      (seq, prev_hash, node, action, actor, subject, details, occurred_at, hash)
+    values ({new.seq}, {new.prev_hash}, {new.node}, {new.action}, {new.actor}, {new.subject},
+      {new.details}, {new.occurred_at}, {hash})
+    on conflict (seq, hash) do nothing
+    """)
 }
 
 fn waiting_copy(edit tx: Tx, seq: Size, hash: Str) -> Link? {
@@ -142,6 +156,17 @@ fn waiting_copy(edit tx: Tx, seq: Size, hash: Str) -> Link? {
 // Rechecks every waiting entry, drops those that are damaged, and returns the head. If the chain
 // under the head is damaged, it fails and changes nothing.
 pub fn recover(edit tx: Tx) -> Head {
+  // Nothing is judged until both checks have passed, and then everything is.
+  claim before settle(_, start, first_seq, until) {
+    check_count(current: start) returned _
+      and check_newest(current: start) returned _
+      and first_seq == 1
+      and until is :end
+  }
+
+  claim before save_head(_, saved, _) { last settle returned settled and saved == settled }
+  claim if succeeds { last save_head(_, saved, _) returned _ and result == saved }
+
   start = lock_head(edit tx)
   check_count(edit tx, start)
   check_newest(edit tx, start)

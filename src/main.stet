@@ -4,6 +4,7 @@
 import cores
 import settings
 import system
+import server/api_keys_sql
 import server/config
 import server/db { Db }
 import server/http
@@ -18,6 +19,36 @@ import ./ledger
 import ./nodes
 import ./people
 import ./search
+
+// The head is locked before anything in the chain is decided or written.
+claim before ledger.settle(_, start, _, _) inside db.transaction {
+  last ledger.lock_head returned locked and start == locked
+}
+
+claim before ledger.set_status(_, _, _) inside db.transaction { ledger.lock_head returned _ }
+claim before ledger.save_head(_, _, _) inside db.transaction { ledger.lock_head returned _ }
+
+// Each of these has claims about the head that it saves.
+claim never uses ledger.save_head except [ledger.record, ledger.recover]
+
+// An entry is only removed if it's damaged, and above the head.
+claim before ledger.drop(_, link) inside db.transaction {
+  not link.is_intact and last ledger.lock_head returned locked and link.seq > locked.seq
+}
+
+// An entry is only added under the name of the node whose key this transaction has found live.
+claim before ledger.insert(_, new, _) inside db.transaction {
+  ledger.lock_head returned _ and last api_keys_sql.lock_device returned node and new.node == node
+}
+
+// A new function that writes has to be listed here. If it's the ledger's, give it a rule above.
+claim never uses Db.write except [
+  ledger.insert,
+  ledger.set_status,
+  ledger.drop,
+  ledger.save_head,
+  nodes.add_node,
+]
 
 fn add_routes(edit router: http.Router<Text>) {
   // Entries are known by their hashes and the rest by their names, so a repeat adds nothing.
