@@ -83,7 +83,12 @@ test "a malformed entry is refused, and isn't stored" {
       Entry { ..copy first, prev_hash: "F".repeat(64) },
       Entry { ..copy first, prev_hash: "0".repeat(63) },
       Entry { ..copy first, actor: "" },
+      Entry { ..copy first, actor: "é".repeat(1_000) + "a" },
+      Entry { ..copy first, subject: "" },
+      Entry { ..copy first, subject: "a".repeat(2_001) },
+      Entry { ..copy first, actor: "a\u{0}b" },
       Entry { ..copy first, subject: "a\u{0}b" },
+      Entry { ..copy first, details: "a\u{0}b" },
       Entry { ..copy first, details: "a".repeat(16_001) },
     ] {
       expect post(eu, bad).status() == 400

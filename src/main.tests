@@ -115,3 +115,42 @@ test "whatever fails as a gap is filled, the head matches what's stored, and a r
     expect post(eu, entries[0]).int_at("head.seq") == 3
   })
 }
+
+test "an entry that arrives as the gap before it is filled isn't left waiting" {
+  set_time_limit(5m)
+  with_server(() => {
+    (eu, entries) = (new_node("eu"), honest_chain(3))
+    _ = post(eu, entries[1])
+    scenes.damage("update entry set actor = 'mallory'")
+    statuses = simulate(only: [], () => tasks.map_index(3, at => post(eu, entries[at]).status()))
+    expect statuses[0] == 200 and statuses.all(status => status is 200 | 202)
+    expect head_seq(eu) == 3 and stored() == "1 verified, 2 verified, 3 verified"
+  })
+}
+
+test "whatever fails during recovery, it's done whole or not at all" {
+  set_time_limit(5m)
+  with_server(() => {
+    (eu, entries) = (new_node("eu"), honest_chain(4))
+    _ = post(eu, entries[0])
+    kill()
+    ledger.insert_waiting(entries[1..])
+    scenes.damage("update entry set actor = 'mallory' where seq = 3")
+    recovered = "1 verified, 2 verified, 4 waiting"
+    simulate(() => {
+      start([])
+      expect stored() == recovered or stored() == "1 verified, 2 waiting, 3 waiting, 4 waiting"
+    })
+
+    start([])
+    expect stored() == recovered and head_seq(eu) == 2 and gaps(eu) == "3-3"
+  })
+}
+
+test "changing ADMIN_PASSWORD doesn't reset the admin's password" {
+  with_server(() => {
+    start(["ADMIN_PASSWORD=another long secret"])
+    expect try_login("admin", "another long secret").status() == 401
+    expect try_login("admin", scenes.admin_password).status() == 200
+  })
+}

@@ -66,6 +66,20 @@ test "results come in pages, and show all that's needed to check a hash" {
   })
 }
 
+test "entries with one number are listed in order of arrival, across pages" {
+  with_server(() => {
+    (eu, ann, first) = (new_node("eu"), new_auditor("ann"), honest_chain(1)[0])
+    _ = post(eu, Entry { ..copy first, actor: "cy", prev_hash: "f".repeat(64) })
+    _ = post(eu, first)
+    _ = post(eu, Entry { ..copy first, actor: "bo" })
+    page = ann.get("/entries?limit=2")
+    expect page.text_at("items.0.actor") == "cy" and page.text_at("items.1.actor") == "ann"
+    rest = ann.get("/entries?after={page.text_at("next")}")
+    expect rest.int_at("items.size") == 1 and rest.text_at("items.0.actor") == "bo"
+    expect found(ann, "status=rejected") == [1, 1]
+  })
+}
+
 test "neither a stranger nor a node can search" {
   with_server(() => {
     for client in [anonymous(), new_node("eu")] {
