@@ -99,7 +99,6 @@ fn settle(edit tx: Tx, start: Head, first_seq: Size, until: Until) -> Head {
       if is_waiting(link) and not cursor.is_before(link) { not chain.could_follow(current, link) }
     }
 
-    invariant cursor.seq >= first_seq
     invariant every link: Link {
       if was_judged(link) { not cursor.is_before(link) }
     }
