@@ -26,8 +26,8 @@
 - There's one chain for all nodes. They agree among themselves who takes the next number.
 - A number is at most 2^53 - 1. `actor` and `subject` have 1 to 2,000 bytes, `details` up to 16,000,
   and none may hold a NUL. A malformed entry gets 400, and isn't stored.
-- `occurred_at` may be any time in the years 0 to 9999, and needn't rise with `seq`. Digits finer
-  than a microsecond are dropped.
+- `occurred_at` may be any time in the years 0 to 9999, as written with its offset, and needn't rise
+  with `seq`. Digits finer than a microsecond are dropped.
 - A gap is a run of numbers above the head, up to the highest ever received, for which no entry is
   waiting. So the number of a dropped or rejected entry is listed until it's filled.
 - An entry that was told `waiting` may be rejected or dropped later. A node should keep each entry
@@ -37,6 +37,7 @@
   kept as rejected.
 - Posting an entry again replaces a damaged copy that's waiting, and counts as a new arrival. It
   never changes a verified or rejected copy.
+- If the head's hash is damaged while the service runs, posts get 500 and store nothing.
 - The post that fills a gap verifies everything behind it in one transaction, which may take up to
   30 minutes. Meanwhile reads go on, and other posts wait or get 503.
 - A search's dates are days of `occurred_at` in UTC, and include both ends. Results are in order of
