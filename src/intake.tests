@@ -127,3 +127,20 @@ test "odd times and texts are stored exactly" {
     }
   })
 }
+
+// These are the nearest times outside those above, and some that are far outside.
+test "a time outside the years 0 to 9999 is refused, and isn't stored" {
+  times: [Str] = [
+    "+012000-01-01T00:00:00Z",
+    "-002000-01-01T00:00:00Z",
+    "+010000-01-01T23:59:00Z",
+    "-000001-12-31T00:00:59.999999Z",
+  ]
+
+  (sent_time, seq) = (times[each(0..times.size)], each(1, 2))
+  with_server(() => {
+    sent = honest_chain(seq)[seq - 1]
+    body = body_of(sent).replace("{sent.occurred_at}", sent_time)
+    expect new_node("eu").post("/entries", body).status() == 400 and stored() == ""
+  })
+}
