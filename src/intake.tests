@@ -1,5 +1,6 @@
 import keys
-import server/scenarios { anonymous }
+import time
+import server/scenarios { anonymous, start }
 import ./scenes {
   admin, body_of, head_seq, honest_chain, new_auditor, new_node, post, stored, with_server,
 }
@@ -142,5 +143,35 @@ test "a time outside the years 0 to 9999 is refused, and isn't stored" {
     sent = honest_chain(seq)[seq - 1]
     body = body_of(sent).replace("{sent.occurred_at}", sent_time)
     expect new_node("eu").post("/entries", body).status() == 400 and stored() == ""
+  })
+}
+
+fn is_plainly_valid(sent: Entry) -> Bool {
+  texts: [Str] = [sent.actor, sent.subject, sent.details]
+  time.parse("{sent.occurred_at}") is not none
+    and not sent.actor.is_empty()
+    and not sent.subject.is_empty()
+    and texts.all(text => text.size <= 2_000 and not text.bytes.has(0))
+}
+
+test "an entry is either refused, or outlasts recovery and is found just as it was posted" (
+  occurred_at: Moment,
+  actor: Text,
+  subject: Text,
+  details: Text,
+) {
+  set_time_limit(5m)
+  with_server(() => {
+    (eu, entries) = (new_node("eu"), honest_chain(2))
+    sent = Entry { ..copy entries[1], occurred_at, actor, subject, details }
+    status = post(eu, sent).status()
+    if status == 400 {
+      expect stored() == "" and not is_plainly_valid(sent)
+      return
+    }
+
+    start([])
+    expect status == 202 and post(eu, entries[0]).text_at("head.hash") == sent.hash()
+    expect json.decode<Entry>(admin().get("/entries").json_at("items.1")) == sent
   })
 }

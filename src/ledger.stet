@@ -49,14 +49,17 @@ pub data Listed is csv.Csv, Json, Row {
 // `indexed_time` is `occurred_at` just as it's stored, so that a condition on it can use its index.
 pub data Arrival is Row { id: Int, indexed_time: Moment, listed: Listed }
 
+const earliest_shown = Moment.from_seconds(-93_692_592_000)  // the start of 1000 BC
+const latest_shown = Moment.from_seconds(284_959_296_000)    // the start of the year 11000
+
 // Every entry, in a form that can always be read. A damaged time may be one that no Moment holds,
-// such as 'infinity'. So a time is kept within bounds that no posted one comes near, and the entry
+// such as 'infinity'. So a time is kept within bounds that no posted one reaches, and the entry
 // then fails its check like any other.
 fn readable() -> sql.Rows<Arrival> {
   """
     select id, seq, status, prev_hash, node, action, actor, subject, details, hash,
-      least(greatest(occurred_at, '1000-01-01Z BC'), '11000-01-01Z') as occurred_at,
-      least(greatest(received_at, '1000-01-01Z BC'), '11000-01-01Z') as received_at,
+      least(greatest(occurred_at, {earliest_shown}), {latest_shown}) as occurred_at,
+      least(greatest(received_at, {earliest_shown}), {latest_shown}) as received_at,
       occurred_at as indexed_time
     from {Entries.rows()}
     """
@@ -108,6 +111,9 @@ pub data Receipt is Json { seq: Int, hash: Text, status: Status, head: Head }
 
 // Stores an entry, unless it's stored intact already, and moves the head as far as it can then go.
 pub fn record(edit tx: Tx, new: Entry) -> Receipt {
+  // Any other time would be read back changed, and the entry would be dropped as damaged.
+  proved require earliest_shown < new.occurred_at < latest_shown
+
   // Unless it's beyond a gap, it's judged once it's stored, and so is all that waits behind it.
   claim before settle(_, _, first_seq, _) { first_seq <= new.seq and insert(new: new) called }
   claim before save_head(_, saved, _) {
