@@ -26,8 +26,8 @@
 - There's one chain for all nodes. They agree among themselves who takes the next number.
 - A number is at most 2^53 - 1. `actor` and `subject` have 1 to 2,000 bytes, `details` up to 16,000,
   and none may hold a NUL. A malformed entry gets 400, and isn't stored.
-- `occurred_at` may be any time in the years 0 to 9999, as written with its offset, and needn't rise
-  with `seq`. Digits finer than a microsecond are dropped.
+- `occurred_at` may be any time that's in the years 0 to 9999 at some offset, and needn't rise with
+  `seq`. Digits finer than a microsecond are dropped, and a leap second counts as the one after it.
 - A gap is a run of numbers above the head, up to the highest ever received, for which no entry is
   waiting. So the number of a dropped or rejected entry is listed until it's filled.
 - An entry that was told `waiting` may be rejected or dropped later. A node should keep each entry

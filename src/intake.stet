@@ -31,6 +31,15 @@ type Hash = Text
 type Name = Text where 1 <= it.size <= 2_000
 type Details = Text where it.size <= 16_000
 
+// A Moment also takes six-digit years. These are the times that RFC 3339 can write, at any offset.
+type Time = Moment
+  where start_of_year_0 - largest_offset <= it < start_of_year_10000 + largest_offset,
+    "must be in the years 0 to 9999"
+
+const start_of_year_0 = Moment.from_seconds(-62_167_219_200)
+const start_of_year_10000 = Moment.from_seconds(253_402_300_800)
+const largest_offset = 23h + 59m
+
 data Posted is Json {
   seq: Seq,
   prev_hash: Hash,
@@ -38,7 +47,7 @@ data Posted is Json {
   actor: Name,
   subject: Name,
   details: Details = "",
-  occurred_at: Moment,
+  occurred_at: Time,
   // A node that hashes differently would link its next entry to nothing. This catches that early.
   hash: Hash? = none,
 }
