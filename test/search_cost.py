@@ -1,0 +1,95 @@
+#!/usr/bin/env python3
+"""A search is read in many pages, even as a download. Whatever its filters, it has to find just the
+entries that match, and mustn't go through the table again for each page."""
+
+import itertools
+import os
+import subprocess
+from datetime import date, timedelta
+from urllib.parse import urlencode
+
+from service import add_node, log_in, running
+
+SIZE, HEAD = 30_000, 24_000
+MOST_PASSES = 10  # for a download and the same search in pages, together
+
+
+def sql(*statements, rows=""):
+    psql = ["psql", "-qAt", "-v", "ON_ERROR_STOP=1", os.environ["DATABASE_URL"]]
+    return subprocess.check_output([*psql, *(f"--command={each}" for each in statements)], input=rows, text=True)
+
+
+def rows_read():
+    printed = sql(
+        # A connection may keep its counts to itself until it ends.
+        """select pg_terminate_backend(pid, 30000) from pg_stat_activity
+        where datname = current_database() and usename = current_user and pid <> pg_backend_pid()""",
+        "select seq_tup_read + idx_tup_fetch from pg_stat_user_tables where relname = 'entry'",
+    )
+    return int(printed.split()[-1])
+
+
+def sample():
+    """Yields the entries of 2025 and 2026. Every seventh in the chain has a rival, and a gap follows the head."""
+    for seq in range(1, SIZE + 1):
+        entry = {
+            "seq": seq,
+            "node": "eu" if seq % 3 else "us",
+            "action": "push" if seq % 10 else "deletion",
+            "occurred_at": str(date(2025, 1, 1) + timedelta(730 * (seq - 1) // SIZE)) + "T12:00Z",
+        }
+        if seq != HEAD + 1:
+            yield {**entry, "status": "verified" if seq <= HEAD else "waiting"}
+        if seq <= HEAD and seq % 7 == 0:
+            yield {**entry, "status": "rejected"}
+
+
+def load(entries):
+    """Searches don't check hashes, so this turns the rules off and makes none."""
+    sql("alter table entry set (autovacuum_enabled = false), disable trigger user")
+    sql(f"alter table head disable trigger user; update head set seq = {HEAD}, highest_seq = {SIZE}")
+    rows = "".join("\t".join(map(str, [*entry.values(), *[entry["status"]] * 5])) + "\n" for entry in entries)
+    sql(f"copy entry ({', '.join(entries[0])}, actor, subject, details, prev_hash, hash) from stdin", rows=rows)
+    sql("set default_statistics_target = 1000; analyze entry")  # so that it samples every row
+
+
+def matching(entries, search):
+    for name in search.keys() - {"from", "to"}:
+        entries = [entry for entry in entries if entry[name] == search[name]]
+    first, last = search.get("from", "0000"), search.get("to", "9999")
+    return [entry for entry in entries if first <= entry["occurred_at"][:10] <= last]
+
+
+def paged(client, query):
+    page = client.call("GET", f"/entries?{query}")
+    yield from page["items"]
+    while "next" in page:
+        page = client.call("GET", f"/entries?{query}&after={page['next']}")
+        yield from page["items"]
+
+
+choices = [
+    [{}, {"status": "verified"}, {"status": "waiting"}, {"status": "rejected"}],
+    [{}, {"node": "eu"}, {"action": "deletion"}, {"node": "eu", "action": "push"}],
+    [{}, {"from": "2026-01-01"}, {"to": "2025-12-31"}, {"from": "2026-01-01", "to": "2026-12-31"}],
+]
+
+with running():
+    admin, entries, costly = log_in(), list(sample()), []
+    for node in ["eu", "us"]:
+        add_node(admin, node)
+    load(entries)
+
+    before = rows_read()
+    for parts in itertools.product(*choices):
+        search = {name: value for part in parts for name, value in part.items()}
+        query, expected = urlencode(search), [(entry["seq"], entry["status"]) for entry in matching(entries, search)]
+        for rows in [admin.sheet(query), paged(admin, query)]:
+            assert [(int(row["seq"]), row["status"]) for row in rows] == expected, query
+
+        after = rows_read()
+        passes, before = (after - before) / len(entries), after
+        if passes > MOST_PASSES:
+            costly.append(f"?{query} read the table {passes:.0f} times over")
+
+    assert not costly, "\n".join(costly)
