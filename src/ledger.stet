@@ -78,11 +78,20 @@ pub fn mark() -> Mark {
 
 // The entries as they were at `moment`, less any that have since been dropped. Those beyond the
 // first gap were waiting then, and the status of the rest was final.
-pub fn entries_at(moment: Mark) -> sql.Rows<Arrival> {
+pub fn entries_at(moment: Mark, wanted: Status?) -> sql.Rows<Arrival> {
+  // This tests the stored columns, since Postgres takes a test of the `case` to match almost
+  // nothing, and would then find and sort every match for each page.
+  reached = moment.head_seq + 1
+  rows = match wanted {
+    none => readable()
+    some(:waiting) => readable().where("status = 'waiting' or seq > {reached}")
+    some(settled) => readable().where("status = {settled} and seq <= {reached}")
+  }
+
   """
     select id, seq, occurred_at, node, action, actor, subject, details, prev_hash, hash, received_at,
-      indexed_time, case when seq > {moment.head_seq + 1} then 'waiting' else status end as status
-    from {readable()} as stored where id <= {moment.last_id}
+      indexed_time, case when seq > {reached} then 'waiting' else status end as status
+    from {rows} as stored where id <= {moment.last_id}
     """
 }
 

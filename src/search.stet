@@ -28,13 +28,14 @@ data Search is http.Query {
   to: Date? = none,
 }
 
-// The dates aren't part of the filter, since one can't name the year 0, and an entry's time can.
-fn Search.within_dates(self, moment: ledger.Mark) -> sql.Rows<ledger.Arrival> {
+// The entries with the right status and dates. A filter can't name the year 0, and an entry's time
+// can.
+fn Search.rows(self, moment: ledger.Mark) -> sql.Rows<ledger.Arrival> {
   if @from is some(first) and @to is some(last) and last < first {
     fail error.bad_request("`to` is before `from`.")
   }
 
-  var rows = ledger.entries_at(moment)
+  var rows = ledger.entries_at(moment, @status)
   if @from is some(first) { rows = rows.where("indexed_time >= {first.start_of_day()}") }
   if @to is some(last) {
     rows = rows.where("indexed_time <= {last.start_of_day() + 24h - 1us}")
@@ -50,10 +51,6 @@ fn Search.filter(self) -> Filter {
     tests.push(filters.compare("action", :equal, :text(action.name)))
   }
 
-  if @status is some(status) {
-    tests.push(filters.compare("status", :equal, :text(status.name)))
-  }
-
   :all_of(tests)
 }
 
@@ -62,7 +59,7 @@ fn Search.query(self) -> db_query.Query {
   now = ledger.mark()
   db_query.build("entries", @filter(), [filters.Sort { path: ["seq"] }], _ => {
     db_query.table(
-      @within_dates(now),
+      @rows(now),
       fields: [
         column("id", :int),
         column("seq", :int),
@@ -82,8 +79,17 @@ fn Search.query(self) -> db_query.Query {
   })
 }
 
+// Postgres would otherwise reuse a plan that was made without the search's values. That takes any
+// two dates to match few entries, and so finds and sorts all of them for each page.
+fn read_page(query: db_query.Query, wanted: db.PageRequest) -> Page<Listed> {
+  db.snapshot(tx => {
+    _ = tx.one<Text>("select set_config('plan_cache_mode', 'force_custom_plan', true)")
+    query.page_in<Listed>(edit tx, wanted)
+  })
+}
+
 fn list_entries(_: SignedIn<Text>, search: Search, paging: owned.Wanted<200>) -> Page<Listed> {
-  search.query().page<Listed>(paging.page())
+  read_page(search.query(), paging.page())
 }
 
 // Each page is a query of its own, so a slow download doesn't hold a connection to the database.
@@ -95,7 +101,7 @@ fn download_entries(_: SignedIn<Text>, edit out: http.Stream, search: Search) {
     to.add("\u{feff}")  // Without this mark, Excel garbles letters that aren't ASCII.
     sheet.write_header<Listed>()
     loop {
-      page = tasks.limit_waits(query_limit, () => query.page<Listed>(wanted))
+      page = tasks.limit_waits(query_limit, () => read_page(query, wanted))
       for listed in page.items {
         sheet.write_record(listed) catch _ { panic("the header has a column for each field") }
       }

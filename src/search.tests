@@ -121,14 +121,26 @@ test "an entry's text can't run as a formula, or break out of its cell" {
 }
 
 test "a download's later pages show the moment at which it began" {
+  cases: [(Status?, Str)] = [
+    (none, "1 verified, 2 rejected, 3 waiting, 3 waiting"),
+    (:verified, "1 verified"),
+    (:rejected, "2 rejected"),
+    (:waiting, "3 waiting, 3 waiting"),
+  ]
+
+  (status, expected) = cases[each(0..cases.size)]
   with_server(() => {
     (eu, entries) = (new_node("eu"), honest_chain(4))
     for at in [0, 2] { _ = post(eu, entries[at]) }
+    for at in [1, 2] {
+      _ = post(eu, Entry { ..copy entries[at], prev_hash: "f".repeat(64) })
+    }
+
     with db.Pool = db.new_pool(), db.Db = test_db.of_scene() {
-      query = Search {}.query()
+      query = Search { status }.query()
       for at in [1, 3] { expect post(eu, entries[at]).status() == 200 }
-      shown = query.page<Listed>(db.PageRequest { limit: 10 }).items
-      expect shown.map(listed => "{listed.seq} {listed.status}") == ["1 verified", "3 waiting"]
+      shown = read_page(query, db.PageRequest { limit: 10 }).items
+      expect shown.map(listed => "{listed.seq} {listed.status}").join(", ") == expected
     }
   })
 }
