@@ -144,3 +144,20 @@ test "a download's later pages show the moment at which it began" {
     }
   })
 }
+
+test "a download has every entry, even if they're of the largest size and all need escaping" {
+  set_time_limit(5m)
+  with_server(() => {
+    (_, ann, first) = (new_node("eu"), new_auditor("ann"), honest_chain(1)[0])
+    (name, details) = ("\t+".repeat(1_000), "\t+".repeat(8_000))
+    ledger.insert_waiting(List.filled_by(500, n => Entry {
+      ..copy first,
+      seq: n + 2,
+      actor: name,
+      subject: name,
+      details,
+    }))
+
+    expect sheet_rows(ann, "").size == 501
+  })
+}
