@@ -145,19 +145,26 @@ test "a download's later pages show the moment at which it began" {
   })
 }
 
-test "a download has every entry, even if they're of the largest size and all need escaping" {
+// A scene measures CPU time in steps, so this doesn't depend on the machine.
+test "a long run of the largest entries is verified, listed and downloaded, whatever they hold" {
   set_time_limit(5m)
-  with_server(() => {
-    (_, ann, first) = (new_node("eu"), new_auditor("ann"), honest_chain(1)[0])
-    (name, details) = ("\t+".repeat(1_000), "\t+".repeat(8_000))
-    ledger.insert_waiting(List.filled_by(500, n => Entry {
-      ..copy first,
-      seq: n + 2,
-      actor: name,
-      subject: name,
-      details,
-    }))
+  pairs: [Str] = ["\t+", "\"\"", "\r\n", "\u{1}\\", "é"]
+  pair = pairs[each(0..pairs.size)]
+  (name, details) = (pair.repeat(1_000), pair.repeat(8_000))
+  var entries = honest_chain(501), prev_hash = "0".repeat(64)
+  for edit large in entries {
+    large = Entry { ..copy large, prev_hash, actor: name, subject: name, details }
+    prev_hash = large.hash()
+  }
 
-    expect sheet_rows(ann, "").size == 501
+  with_server(() => {
+    (eu, ann) = (new_node("eu"), new_auditor("ann"))
+    ledger.insert_waiting(entries[1..])
+    expect post(eu, entries[0]).int_at("head.seq") == entries.size
+    expect ann.get("/entries").text_at("items.199.details") == details
+
+    rows = sheet_rows(ann, "")
+    expect rows.size == 1 + entries.size
+    expect rows[1..].all(cells => csv.unescape_formula(cells[7]) == details)
   })
 }
