@@ -100,13 +100,16 @@ fn download_entries(_: SignedIn<Text>, edit out: http.Stream, search: Search) {
     var sheet = csv.Writer.for_people(','), wanted = db.PageRequest { limit: 500 }
     to.add("\u{feff}")  // Without this mark, Excel garbles letters that aren't ASCII.
     sheet.write_header<Listed>()
+    to.add(sheet.take_text())
     loop {
       page = tasks.limit_waits(query_limit, () => read_page(query, wanted))
       for listed in page.items {
         sheet.write_record(listed) catch _ { panic("the header has a column for each field") }
+
+        // Sending restarts the limit on CPU time, which a whole page of large entries could reach.
+        to.add(sheet.take_text())
       }
 
-      to.add(sheet.take_text())
       wanted.after = some(page.next else break)
     }
   })
