@@ -125,6 +125,7 @@ pub fn record(edit tx: Tx, new: Entry) -> Receipt {
 
   // Unless it's beyond a gap, it's judged once it's stored, and so is all that waits behind it.
   claim before settle(_, _, first_seq, _) { first_seq <= new.seq and insert(new: new) called }
+  claim settle.calls.size <= 1
   claim before save_head(_, saved, _) {
     (last lock_head returned locked and new.seq > locked.seq + 1 and saved == locked)
       or (last settle returned settled and saved == settled)
@@ -179,6 +180,7 @@ pub fn recover(edit tx: Tx) -> Head {
       and until is :end
   }
 
+  claim settle.calls.size <= 1
   claim before save_head(_, saved, _) { last settle returned settled and saved == settled }
   claim if succeeds { last save_head(_, saved, _) returned _ and result == saved }
 
@@ -212,6 +214,8 @@ fn check_count(edit tx: Tx, current: Head) {
 const rechecked_under_head = 1_000
 
 fn check_newest(edit tx: Tx, current: Head) {
+  claim if succeeds { last chain.find_break(head: current) returned none }
+
   oldest = if current.seq > rechecked_under_head {
     current.seq - rechecked_under_head + 1
   } else {

@@ -30,6 +30,11 @@ claim before ledger.save_head(_, _, _) inside db.transaction { ledger.lock_head 
 
 // Each of these has claims about the head that it saves.
 claim never uses ledger.save_head except [ledger.record, ledger.recover]
+claim never uses ledger.settle except [ledger.record, ledger.recover]
+
+// An entry is only verified or rejected by way of these, whose claims say which.
+claim never uses ledger.save except [ledger.settle]
+claim never uses ledger.set_status except [ledger.save]
 
 // An entry is only removed if it's damaged, and above the head.
 claim before ledger.drop(_, link) inside db.transaction {
