@@ -8,9 +8,21 @@
   may not remove that entry, and the head may not stand on it. So the service refuses to start,
   changes nothing and logs why. An operator has to restore the database.
 - **How many are "the newest entries"?** Every entry that's waiting, and the 1,000 verified entries
-  that end at the head. Older ones are only counted.
+  that end at the head. Older ones are only counted, so one that's damaged or changed is still shown
+  as verified. Rechecking them all would find it, and add some seconds to startup for each million.
 - **Can a gap be written off?** No. An entry with a mistaken, far too high number leaves a gap that
-  stays listed until the chain gets there.
+  stays listed until the chain gets there, even once its key is revoked. So does damage that raises
+  the stored highest number. The alternative is a route by which the admin withdraws it.
+- **How long may a gap stay open?** All that waits behind it is verified in one transaction, which
+  is undone if it takes over 30 minutes. So a gap with about ten million entries behind it could
+  never close. Verifying in several would let the head lag for a while, against rule 1.
+- **Must a key be revoked at once, even while a long backlog is verified?** Revoking waits for that
+  key's posts, and they wait for the backlog. After 30 s the admin gets 503, and the key stays live
+  until they try again. The alternative is to cut those posts off.
+- **Should one node's share be limited?** It isn't, and rejected entries are kept for good. So a
+  faulty node can fill the disk unless its key is revoked.
+- **Should a time that's outside the years 0 to 9999 only in UTC be refused?** It's accepted, since
+  refusing it would stall a chain that's built on it. No search with both dates finds it.
 
 ## Rules that must always hold
 1. The head points at the highest entry whose whole chain back to the first is present and verified.
@@ -42,8 +54,11 @@
   30 minutes. Meanwhile reads go on, and other posts wait or get 503.
 - A search's dates are days of `occurred_at` in UTC, and include both ends. Results are in order of
   number and then of arrival, and include waiting and rejected entries unless `status` is given.
+  A filter that's empty, or whose name is misspelled, is ignored.
 - A spreadsheet shows one moment. It has a ' before any cell that could run as a formula or be
-  changed as a number, so check hashes against `GET /entries`, which is exact.
+  changed as a number, and may have one inside a cell, as in `ann,'@team`. So check hashes against
+  `GET /entries`, which is exact.
+- A download that has begun may go on for up to 30 s after its auditor is removed.
 - Searches still show an entry that's damaged. If one of its times is before 1000 BC or after the
   year 11000, which only damage can cause, it's shown as that bound.
 - Revoking a key leaves the entries that it posted. A node is never renamed or removed.
