@@ -1,28 +1,11 @@
 # Notes
 
 ## Open questions about the spec
-- **What if two entries claim one number, and both link to the entry before it?** The first to
-  arrive is verified, and the other is kept as rejected, even if a longer run of entries builds on
-  it. Choosing the longer run would let a node rewrite history.
-- **What if the head, or an entry at or below it, is found damaged or missing at startup?** Recovery
-  may not remove that entry, and the head may not stand on it. So the service refuses to start,
-  changes nothing and logs why. An operator has to restore the database.
-- **How many are "the newest entries"?** Every entry that's waiting, and the 1,000 verified entries
-  that end at the head. Older ones are only counted, so one that's damaged or changed is still shown
-  as verified. Rechecking them all would find it, and add some seconds to startup for each million.
-- **Can a gap be written off?** No. An entry with a mistaken, far too high number leaves a gap that
-  stays listed until the chain gets there, even once its key is revoked. So does damage that raises
-  the stored highest number. The alternative is a route by which the admin withdraws it.
-- **How long may a gap stay open?** All that waits behind it is verified in one transaction, which
-  is undone if it takes over 30 minutes. So a gap with about ten million entries behind it could
-  never close. Verifying in several would let the head lag for a while, against rule 1.
-- **Must a key be revoked at once, even while a long backlog is verified?** Revoking waits for that
-  key's posts, and they wait for the backlog. After 30 s the admin gets 503, and the key stays live
-  until they try again. The alternative is to cut those posts off.
-- **Should one node's share be limited?** It isn't, and rejected entries are kept for good. So a
-  faulty node can fill the disk unless its key is revoked.
-- **Should a time that's outside the years 0 to 9999 only in UTC be refused?** It's accepted, since
-  refusing it would stall a chain that's built on it. No search with both dates finds it.
+- **Can a head that a check notes unasked ever be withdrawn?** No. If a check calls a rewritten
+  chain `unbroken`, and an operator then puts the true entries back, every later check finds
+  `differs` at the forged head. The alternative is a route by which the admin sets a report aside.
+- **What does a check say if the head's row is missing, or its number can't be read?** A report
+  needs a head, so the check gets 500 and leaves none. The alternative is a seventh kind of finding.
 
 ## Rules that must always hold
 1. The head points at the highest entry whose whole chain back to the first is present and verified.
@@ -32,16 +15,29 @@
 5. Once an entry is verified, nothing changes or replaces it, and the head never moves back.
 6. A wrong entry never keeps the right one out, unless it was first to link to the chain.
 7. Only a node with a live key adds entries, and only under its own name. Only the admin and the
-   auditors read them.
+   auditors read them, run checks and read reports.
+8. A report says `unbroken` only if every entry up to its head is present, intact and linked, and
+   the chain agrees with every noted head.
+9. An undamaged chain, checked against heads that it really had, is never called `broken`, whatever
+   posts or checks run meanwhile.
+10. A check never changes an entry, the head or the gaps.
+11. A report is saved whole or not at all. It's then kept for good and never changes, even when its
+    author is removed.
 
 ## Other rules
 - There's one chain for all nodes. They agree among themselves who takes the next number.
+- If two entries claim one number, and both link to the entry before it, the first to arrive is
+  verified. The other is kept as rejected, even if a longer run of entries builds on it.
 - A number is at most 2^53 - 1. `actor` and `subject` have 1 to 2,000 bytes, `details` up to 16,000,
   and none may hold a NUL. A malformed entry gets 400, and isn't stored.
 - `occurred_at` may be any time that's in the years 0 to 9999 at some offset, and needn't rise with
   `seq`. Digits finer than a microsecond are dropped, and a leap second counts as the one after it.
+  If it's outside those years in UTC, no search with both dates finds it.
+- What one node stores isn't limited, and rejected entries are kept for good.
 - A gap is a run of numbers above the head, up to the highest ever received, for which no entry is
   waiting. So the number of a dropped or rejected entry is listed until it's filled.
+- A gap can't be written off. A mistaken, far too high number leaves one until the chain gets there,
+  even once its key is revoked. So does damage that raises the stored highest number.
 - An entry that was told `waiting` may be rejected or dropped later. A node should keep each entry
   until the head has passed it, and can post it again to learn its status.
 - A waiting entry is damaged if its contents no longer give its stored hash. It's dropped and logged
@@ -49,9 +45,16 @@
   kept as rejected.
 - Posting an entry again replaces a damaged copy that's waiting, and counts as a new arrival. It
   never changes a verified or rejected copy.
+- Startup rechecks every waiting entry, and the 1,000 verified entries that end at the head. It only
+  counts the older ones, so one of those that's damaged stays `verified`, with `intact` false.
+- If startup finds the head, or an entry at or below it, damaged or missing, the service refuses to
+  start, changes nothing and logs why. An operator has to restore the database.
 - If the head's hash is damaged while the service runs, posts get 500 and store nothing.
 - The post that fills a gap verifies everything behind it in one transaction, which may take up to
-  30 minutes. Meanwhile reads go on, and other posts wait or get 503.
+  30 minutes. Meanwhile reads go on, and other posts wait or get 503. If it takes longer it's
+  undone, so a gap with about ten million entries behind it could never close.
+- Revoking a key waits for that key's posts, which may be waiting for a backlog. After 30 s the
+  admin gets 503, and the key stays live until they try again.
 - A search's dates are days of `occurred_at` in UTC, and include both ends. Results are in order of
   number and then of arrival, and include waiting and rejected entries unless `status` is given.
   A filter that's empty, or whose name is misspelled, is ignored.
@@ -60,7 +63,18 @@
   `GET /entries`, which is exact.
 - A download that has begun may go on for up to 30 s after its auditor is removed.
 - Searches still show an entry that's damaged. If one of its times is before 1000 BC or after the
-  year 11000, which only damage can cause, it's shown as that bound.
+  year 11000, which only damage can cause, it's shown as that bound. A text that's null is left out.
+- An entry is `intact` if its contents give its stored hash as it's read, whatever its status and
+  whether or not a check has run. That says nothing of its link.
+- A check sees one moment, which is its `checked_at`. It doesn't hold up posts or wait for a backlog,
+  and may take up to 30 minutes. A `broken` report stops nothing.
+- Every check also notes the highest head of any earlier `unbroken` report.
+- A check gets 503 `busy` at once if its copy of the service is running another, or at its end if
+  another copy has saved a report meanwhile. So each report has taken in all those before it.
+- A check goes on if its caller hangs up. If they're logged out or removed before it ends, it gets
+  401 and leaves no report.
+- A noted head's `seq` is at most 2^53 - 1, and its `hash` is in lower case.
+- A verified entry whose number is below 1, which only damage can cause, is `unlinked`.
 - Revoking a key leaves the entries that it posted. A node is never renamed or removed.
 - A node's name has up to 100 lower-case letters, digits, dots, dashes and underscores, and starts
   with a letter or a digit.
