@@ -32,19 +32,36 @@ fn lock_head(edit tx: Tx) -> Head {
     else fail error.other("the head's row is missing")
 }
 
+// An entry as it's found. With the database's rules off, damage can leave any text in a column, or
+// none, and one such row mustn't hide the others.
 pub data Listed is csv.Csv, Json, Row {
   seq: Int,
   status: Status,
   occurred_at: Moment,
-  node: Text,
-  action: Action,
-  actor: Text,
-  subject: Text,
-  details: Text,
-  prev_hash: Text,
-  hash: Text,
+  node: Text?,
+  action: Text?,
+  actor: Text?,
+  subject: Text?,
+  details: Text?,
+  prev_hash: Text?,
+  hash: Text?,
   received_at: Moment,
 }
+
+fn Listed.contents(self) -> Entry? {
+  Entry {
+    seq: try Size.of(@seq),
+    prev_hash: try @prev_hash,
+    node: try @node,
+    action: try Action.from_name(try @action),
+    actor: try @actor,
+    subject: try @subject,
+    details: try @details,
+    occurred_at: @occurred_at,
+  }
+}
+
+pub fn Listed.is_intact(self) -> Bool { @contents() is some(contents) and @hash == contents.hash() }
 
 // `indexed_time` is `occurred_at` just as it's stored, so that a condition on it can use its index.
 pub data Arrival is Row { id: Int, indexed_time: Moment, listed: Listed }

@@ -117,3 +117,33 @@ pub fn damage(statement: Sql) {
   expect try_sql("alter table entry enable trigger user")
   expect try_sql("alter table head enable trigger user")
 }
+
+// Lets later damage leave rows that the tables' own definitions would refuse.
+pub fn drop_constraints() {
+  expect try_sql("drop index one_verified_per_seq")
+  expect try_sql("""
+    alter table entry drop constraint stored_once, drop constraint entry_seq_check,
+      drop constraint entry_action_check, drop constraint entry_node_fkey,
+      alter prev_hash drop not null, alter node drop not null, alter action drop not null,
+      alter actor drop not null, alter subject drop not null, alter details drop not null,
+      alter occurred_at drop not null, alter hash drop not null
+    """)
+}
+
+// Ways to damage an entry that leave its number and both of its hashes alone.
+pub const damaged_contents: [Sql] = [
+  "node = 'us'",
+  "node = null",
+  "action = 'deletion'",
+  "action = 'pull'",
+  "action = null",
+  "actor = 'mallory'",
+  "actor = null",
+  "subject = ''",
+  "subject = null",
+  "details = ' '",
+  "details = null",
+  "occurred_at = occurred_at + interval '1 microsecond'",
+  "occurred_at = 'infinity'",
+  "occurred_at = null",
+]

@@ -2,6 +2,8 @@
 import csv
 import error
 import filters { Filter }
+import format { Flat }
+import json { Json }
 import sql
 import tasks
 import time { Date }
@@ -88,8 +90,16 @@ fn read_page(query: db_query.Query, wanted: db.PageRequest) -> Page<Listed> {
   })
 }
 
-fn list_entries(_: SignedIn<Text>, search: Search, paging: owned.Wanted<200>) -> Page<Listed> {
-  read_page(search.query(), paging.page())
+data Rechecked is csv.Csv, Json { listed: Flat<Listed>, intact: Bool }
+
+fn recheck(take listed: Listed) -> Rechecked {
+  intact = listed.is_intact()
+  Rechecked { listed: Flat(listed), intact }
+}
+
+fn list_entries(_: SignedIn<Text>, search: Search, paging: owned.Wanted<200>) -> Page<Rechecked> {
+  page = read_page(search.query(), paging.page())
+  Page { items: page.items.map(recheck), next: page.next }
 }
 
 // Each page is a query of its own, so a slow download doesn't hold a connection to the database.
@@ -99,12 +109,14 @@ fn download_entries(_: SignedIn<Text>, edit out: http.Stream, search: Search) {
   out.send_with(http.bytes(200, sheets.content_type, []).as_attachment("entries.csv"), to => {
     var sheet = csv.Writer.for_people(','), wanted = db.PageRequest { limit: 500 }
     to.add("\u{feff}")  // Without this mark, Excel garbles letters that aren't ASCII.
-    sheet.write_header<Listed>()
+    sheet.write_header<Rechecked>()
     to.add(sheet.take_text())
     loop {
       page = tasks.limit_waits(query_limit, () => read_page(query, wanted))
-      for listed in page.items {
-        sheet.write_record(listed) catch _ { panic("the header has a column for each field") }
+      for listed in take page.items {
+        sheet.write_record(recheck(listed)) catch _ {
+          panic("the header has a column for each field")
+        }
 
         // Sending restarts the limit on CPU time, which a whole page of large entries could reach.
         to.add(sheet.take_text())

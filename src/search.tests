@@ -101,13 +101,54 @@ test "a search downloads as a spreadsheet" {
     ann = new_auditor("ann")
     expect sheet_rows(ann, "node=eu&from=2027-01-02").map(cells => copy cells[0])
       == ["seq", "3", "6"]
-    expect sheet_rows(ann, "node=nobody").map(cells => cells.join(","))
-      == ["seq,status,occurred_at,node,action,actor,subject,details,prev_hash,hash,received_at"]
+    expect sheet_rows(ann, "node=nobody").map(cells => cells.join(",")) == [
+      "seq,status,occurred_at,node,action,actor,subject,details,prev_hash,hash,received_at,intact",
+    ]
 
     listed = ann.get("/entries?action=deletion")
     [header, cells] = sheet_rows(ann, "action=deletion") else panic("one entry matches")
     for at, name in header { expect cells[at] == listed.text_at("items.0.{name}") }
     expect ann.get("/entries.csv?from=2027-01-02&to=2027-01-01").status() == 400
+  })
+}
+
+// The column `intact`, which the search and the spreadsheet have to agree on.
+fn intact_column(client: TestClient) -> Text {
+  (page, rows) = (client.get("/entries"), sheet_rows(client, ""))
+  listed = List.filled_by(page.int_at("items.size"), at => page.json_at("items.{at}.intact"))
+  expect rows[1..].map(cells => copy cells[cells.size - 1]) == listed
+  listed.join(" ")
+}
+
+test "a damaged entry is shown as not intact, whatever its status" {
+  cases: [(Str, Str)] = [
+    ("verified", "false true true"),
+    ("rejected", "true false true"),
+    ("waiting", "true true false"),
+  ]
+
+  (status, expected) = cases[each(0..cases.size)]
+  with_server(() => {
+    (eu, ann, entries) = (new_node("eu"), new_auditor("ann"), honest_chain(3))
+    for sent in [copy entries[0], Entry { ..copy entries[0], actor: "bo" }, copy entries[2]] {
+      _ = post(eu, sent)
+    }
+
+    expect intact_column(ann) == "true true true"
+    scenes.damage("update entry set subject = 'zlib' where status = {status}")
+    expect intact_column(ann) == expected
+    expect found(ann, "status={status}").size == 1
+  })
+}
+
+test "damage to any of an entry's contents is shown, even if they can't be read" {
+  change = scenes.damaged_contents[each(0..scenes.damaged_contents.size)]
+  with_server(() => {
+    (eu, ann) = (new_node("eu"), new_auditor("ann"))
+    for sent in honest_chain(2) { _ = post(eu, sent) }
+    scenes.drop_constraints()
+    scenes.damage("update entry set {change} where seq = 1")
+    expect intact_column(ann) == "false true"
   })
 }
 
