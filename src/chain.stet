@@ -4,7 +4,7 @@ import json { Json }
 import sql { Row }
 
 // What the first entry holds in place of an earlier one's hash.
-const zero_hash: Text = "0".repeat(64)
+pub const zero_hash: Text = "0".repeat(64)
 
 // The newest verified entry. An empty chain's head is number 0.
 pub data Head is Json, Row { seq: Size, hash: Text }
