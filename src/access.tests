@@ -5,6 +5,7 @@ import server/access_test { Customer }
 import server/scenarios { anonymous }
 import server/test_db
 import server/two_worlds
+import ./chain
 import ./entry { Action, Entry }
 import ./scenes { admin, honest_chain, new_auditor, new_node, post, stored, with_server }
 
@@ -12,7 +13,7 @@ with scenarios
 with Keys, keys.KeyChecks = scenes.fake_keys()
 
 // This covers every route, including those that are added later.
-test "nodes only post and follow the head, auditors only read, and nobody else does either" {
+test "nodes only post and follow the head, auditors only read and check, and nobody else does any" {
   set_time_limit(5m)
   access_test.run(with_server, set_up_roles, [:shared("/*")], read_rows: test_db.rows)
 }
@@ -30,15 +31,21 @@ fn set_up_roles(name: Str) -> Customer {
     expect post(node, Entry { ..copy secret, action }).status() == 202
   }
 
+  noted = json.encode([chain.Head { seq: 2, hash: secret.hash() }])
+  expect auditor.post("/checks", "\{\"noted\":{noted}}").status() == 201
+
   Customer {
     people: [copy boss, copy auditor, copy node],
     refused: [
       (copy node, "GET /* except /head /gaps /healthz"),
       (copy node, "POST PUT PATCH DELETE /* except /entries /login"),
-      (copy auditor, "POST PUT PATCH DELETE /* except /login /logout /password"),
+      (copy auditor, "POST PUT PATCH DELETE /* except /login /logout /password /checks"),
       (copy boss, "POST /entries"),
     ],
-    never_changes: [([boss, auditor], "select * from entry")],
+    never_changes: [
+      ([copy boss, copy auditor], "select * from entry"),
+      ([boss, auditor], "select * from head"),
+    ],
     never_sees: [([node], "select details from entry")],
   }
 }

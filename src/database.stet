@@ -131,5 +131,25 @@ pub Migrations is db.Schema {
           execute function head_never_stops_short()
         """,
     ),
+    // One row for each check. It has its author's name and not their id, since it outlasts them.
+    db.step(
+      "create_report",
+      """
+        create table report (
+          id bigint primary key,
+          checked_by text not null,
+          checked_at timestamptz not null,
+          checked_head jsonb not null,
+          noted jsonb not null,
+          verdict text not null
+            check (verdict = case when finding_count = 0 then 'unbroken' else 'broken' end),
+          finding_count bigint not null,
+          gaps bigint not null,
+          waiting bigint not null,
+          findings jsonb not null)
+        """,
+    ),
+    db_rules.on_update("report_is_final", "report", "false"),
+    db_rules.on_delete("report_stays", "report", "false"),
   ]
 }

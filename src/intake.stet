@@ -21,10 +21,12 @@ pub fn add_routes(edit router: http.Router<Text>) {
   })
 }
 
-// The largest is the last that every JSON reader keeps exactly.
-type Seq = Int where 1 <= it <= 9_007_199_254_740_991
+// This is the last number that every JSON reader keeps exactly.
+pub const largest_seq = 9_007_199_254_740_991
 
-type Hash = Text
+type Seq = Int where 1 <= it <= largest_seq
+
+pub type Hash = Text
   where it.size == 64 and it.bytes.all(byte => byte is '0'..='9' | 'a'..='f'),
     "must be 64 lower-case hex digits"
 
@@ -56,10 +58,12 @@ data Posted is Json {
 // at once, and a long turn leaves connections for those who read.
 const posts_at_once = 4
 
+pub fn busy() -> error.Error { error.with_retry_after(error.new(503, code: "busy"), 5s) }
+
 fn post_entry(caller: SignedIn<Text>, posted: Posted) -> Response {
   receipt = slots.run_when_free("posts", () => posts_at_once, 10s, () => {
     db.transaction(tx => store(edit tx, caller, posted))
-  }) else fail error.with_retry_after(error.new(503, code: "busy"), 5s)
+  }) else fail busy()
 
   match receipt.status {
     :verified => http.json(200, json.encode(receipt))

@@ -133,6 +133,27 @@ pub fn gaps() -> sql.Rows<Gap> {
     """
 }
 
+pub fn count_waiting(edit tx: Tx) -> Int {
+  row.required(tx.one<Int>("select count(*) from {Entries.rows()} where status = 'waiting'"))
+}
+
+data Numbered is Row { id: Int, listed: Listed }
+
+// Calls `visit` with every verified entry, in order of number and then of arrival.
+pub fn each_verified(edit tx: Tx, visit: fn(Listed)) {
+  var seq = Int.min_value(), id = Int.min_value()
+  loop {
+    batch = tx.all<Numbered>("""
+      select * from {readable()} as stored where status = 'verified' and (seq, id) > ({seq}, {id})
+      order by seq, id limit {batch_size}
+      """)
+
+    for found in batch { visit(found.listed) }
+    last = batch.last() else break
+    (seq, id) = (last.listed.seq, last.id)
+  }
+}
+
 pub data Receipt is Json { seq: Int, hash: Text, status: Status, head: Head }
 
 // Stores an entry, unless it's stored intact already, and moves the head as far as it can then go.

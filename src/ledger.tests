@@ -202,7 +202,7 @@ test "the first to arrive wins a number, wherever a batch ends among its rivals"
 }
 
 // Every row of the chain's tables, with all of its columns.
-fn all_rows() -> List<List<Text?>> {
+pub fn all_rows() -> List<List<Text?>> {
   test_db.rows("select entry::text from entry union all select head::text from head order by 1")
 }
 
@@ -214,7 +214,7 @@ fn expect_refusal_to_start(reason: Str) {
 }
 
 // Changes an entry together with its stored hash, so that it looks intact.
-fn rewrite(forged: Entry) {
+pub fn rewrite(forged: Entry) {
   damage("""
     update entry set actor = {forged.actor}, prev_hash = {forged.prev_hash}, hash = {forged.hash()}
     where seq = {forged.seq}

@@ -13,6 +13,7 @@ import server/session
 import server/session_sql
 import ./access
 import ./chain_routes
+import ./checks
 import ./database
 import ./intake
 import ./ledger
@@ -53,16 +54,19 @@ claim never uses Db.write except [
   ledger.drop,
   ledger.save_head,
   nodes.add_node,
+  checks.save,
 ]
 
 fn add_routes(edit router: http.Router<Text>) {
   // Entries are known by their hashes and the rest by their names, so a repeat adds nothing.
+  // A check that's repeated is a new one.
   router.ignore_idempotency_keys()
   people.add_routes(edit router)
   nodes.add_routes(edit router)
   intake.add_routes(edit router)
   chain_routes.add_routes(edit router)
   search.add_routes(edit router)
+  checks.add_routes(edit router)
   router.health("/healthz", () => true)
 }
 

@@ -1,0 +1,118 @@
+// Auditors' checks of the whole chain, and the reports that are kept of them.
+import error
+import format { Flat }
+import json { AsText, Json }
+import sql { Row }
+import server/db { Tx }
+import server/http { Created, SignedIn }
+import server/members_sql
+import server/row
+import server/slots
+import server/verbs { Verbs }
+import ./audit { Audit, Conclusion, Finding, Seen, Verdict }
+import ./chain { Head }
+import ./intake
+import ./ledger
+
+pub fn add_routes(edit router: http.Router<Text>) {
+  router.with(http.Options { time_limit: 30m }, group => group.write("POST /checks", run_check))
+}
+
+data Summary is Json {
+  id: Int,
+  by: Text,
+  checked_at: Moment,
+  head: AsText<Head>,
+  noted: AsText<List<Head>>,
+  verdict: Verdict,
+  finding_count: Int,
+  gaps: Int,
+  waiting: Int,
+}
+
+Summary is Row {
+  by as "checked_by"
+  head as "checked_head"
+}
+
+data Report is Json, Row { summary: Flat<Summary>, findings: AsText<List<Finding>> }
+
+type NotedSeq = Int where 0 <= it <= intake.largest_seq
+data Noted is Json { seq: NotedSeq, hash: intake.Hash }
+type NotedList = List<Noted> where it.size <= 100
+data CheckRequest is Json { noted: NotedList = [] }
+
+const most_findings = 1_000
+
+// A check holds a connection and much of a core for as long as it runs.
+const one_at_a_time = slots.Limit { name: "checks", max_per_key: 1 }
+
+fn run_check(caller: SignedIn<Text>, request: CheckRequest) -> Created<Report> {
+  member = members_sql.get(caller.id) else fail error.new(401)
+  noted = request.noted.map(given => Head { seq: given.seq, hash: given.hash })
+  saved = slots.try_run(one_at_a_time, "", () => {
+    var nothing = ()
+    save(db.long_snapshot(edit nothing, (tx, _) => examine(edit tx, member.name, noted)))
+  })
+
+  Created(saved else fail intake.busy())
+}
+
+// `tx` has to see a single moment, or entries that were verified meanwhile would look stray.
+fn examine(edit tx: Tx, by: Str, given: [Head]) -> Report {
+  head = ledger.head(edit tx)
+  checked_at = row.required(tx.one<Moment>("select now()"))
+  id = row.required(tx.one<Int>("select coalesce(max(id), 0) + 1 from report"))
+  gaps = row.required(tx.one<Int>("select count(*) from {ledger.gaps()} as gap"))
+  waiting = ledger.count_waiting(edit tx)
+
+  var noted = copy given
+  noted.sort_by(each_head => (each_head.seq, each_head.hash[..]))
+  noted.dedup()
+
+  Conclusion { verdict, finding_count, findings } = check_chain(edit tx, head, noted)
+  summary = Summary {
+    id,
+    by,
+    checked_at,
+    head: AsText(head),
+    noted: AsText(noted),
+    verdict,
+    finding_count,
+    gaps,
+    waiting,
+  }
+
+  Report { summary: Flat(summary), findings: AsText(findings) }
+}
+
+fn check_chain(edit tx: Tx, head: Head, noted: [Head]) -> Conclusion {
+  var check = Audit(head, noted, most_findings)
+  ledger.each_verified(edit tx, listed => {
+    // An entry that lacks either hash isn't intact, and no true hash is empty.
+    check.add(Seen {
+      seq: listed.seq,
+      prev_hash: listed.prev_hash else "",
+      hash: listed.hash else "",
+      is_intact: listed.is_intact(),
+    })
+  })
+
+  check.finish()
+}
+
+// A report's id is the next that its check saw. If that's taken, another copy has saved a report
+// which this one knew nothing of.
+fn save(report: Report) -> Report {
+  summary = report.summary.value
+  db.execute_one<Report>("""
+    insert into report
+      (id, checked_by, checked_at, checked_head, noted, verdict, finding_count, gaps, waiting,
+        findings)
+    values ({summary.id}, {summary.by}, {summary.checked_at}, {summary.head}, {summary.noted},
+      {summary.verdict}, {summary.finding_count}, {summary.gaps}, {summary.waiting},
+      {report.findings})
+    on conflict (id) do nothing returning *
+    """)
+    else fail intake.busy()
+}
