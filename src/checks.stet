@@ -3,9 +3,10 @@ import error
 import format { Flat }
 import json { AsText, Json }
 import sql { Row }
-import server/db { Tx }
+import server/db { Page, Tx }
 import server/http { Created, SignedIn }
 import server/members_sql
+import server/owned
 import server/row
 import server/slots
 import server/verbs { Verbs }
@@ -16,6 +17,8 @@ import ./ledger
 
 pub fn add_routes(edit router: http.Router<Text>) {
   router.with(http.Options { time_limit: 30m }, group => group.write("POST /checks", run_check))
+  router.read("GET /checks", list_reports)
+  router.read("GET /checks/:id", show_report)
 }
 
 data Summary is Json {
@@ -36,6 +39,15 @@ Summary is Row {
 }
 
 data Report is Json, Row { summary: Flat<Summary>, findings: AsText<List<Finding>> }
+
+fn list_reports(_: SignedIn<Text>, paging: owned.Wanted<200>) -> Page<Summary> {
+  rows: sql.Rows<Summary> = "select * from report"
+  db.page<Summary>(rows, "id desc", paging.page())
+}
+
+fn show_report(_: SignedIn<Text>, id: Int) -> Report {
+  error.found(db.one<Report>("select * from report where id = {id}"))
+}
 
 type NotedSeq = Int where 0 <= it <= intake.largest_seq
 data Noted is Json { seq: NotedSeq, hash: intake.Hash }

@@ -1,7 +1,7 @@
 import keys
 import server/scenarios { Reply, TestClient, anonymous, start }
-import server/test_db
 import ./entry { Entry }
+import ./search
 import ./scenes { admin, damage, honest_chain, new_auditor, new_node, post, try_sql, with_server }
 
 with scenarios
@@ -26,6 +26,10 @@ fn run(client: TestClient, noted: [Head] = []) -> Reply {
 
 fn findings(report: Reply) -> Text {
   audit.describe(json.decode<List<Finding>>(report.json_at("findings")))
+}
+
+fn read_again(client: TestClient, report: Reply) -> Reply {
+  client.get("/checks/{report.int_at("id")}")
 }
 
 fn head_at(entries: [Entry], seq: Size) -> Head { Head { seq, hash: entries[seq - 1].hash() } }
@@ -72,7 +76,7 @@ test "a malformed request gets 400, and leaves no report" {
       expect ann.post("/checks", body.replace("?", zeros)).status() == 400
     }
 
-    expect test_db.rows("select id from report").is_empty()
+    expect ann.get("/checks").int_at("items.size") == 0
     expect run(ann, most).int_at("finding_count") == 100
   })
 }
@@ -82,12 +86,25 @@ test "a check finds an old entry that's altered, which stops neither startup nor
   with_chain(1_500, (ann, eu, entries) => {
     damage("update entry set actor = 'mallory' where seq = 300")
     start([])
-    expect run(ann).json_at("findings") == `[{"seq":300,"kind":"altered"}]`
+    broken = run(ann)
+    expect broken.json_at("findings") == `[{"seq":300,"kind":"altered"}]`
+
+    // Each has the entry's status second, and `intact` last.
+    rows = search.sheet_rows(ann, "")
+    expect rows.size == 1 + 1_500
+    for seq in 1..=1_500 {
+      expect rows[seq][1] == "verified" and rows[seq].last() == "{seq != 300}"
+    }
+
+    page = ann.get("/entries?after={ann.get("/entries").text_at("next")}")
+    expect page.int_at("items.99.seq") == 300 and page.text_at("items.99.status") == "verified"
+    for at in 0..200 { expect page.json_at("items.{at}.intact") == "{at != 99}" }
 
     start([])
     expect post(eu, entries[1_500]).status() == 200
     damage("update entry set actor = 'ann' where seq = 300")
     expect findings(run(ann)) == ""
+    expect read_again(ann, broken).body == broken.body
   })
 }
 
@@ -119,5 +136,47 @@ test "a report counts every finding, and lists the first 1,000" {
     report = run(ann)
     expect report.int_at("finding_count") == 1_201
     expect findings(report) == List.filled_by(1_000, at => "altered {at + 1}").join(", ")
+  })
+}
+
+test "neither a stranger nor a node can run a check or read a report" {
+  with_server(() => {
+    report = run(admin())
+    for client in [anonymous(), new_node("eu")] {
+      for reply in [try_check(client), client.get("/checks"), read_again(client, report)] {
+        expect reply.status() == 401
+      }
+    }
+
+    expect admin().get("/checks").int_at("items.size") == 1
+  })
+}
+
+test "everyone's reports are listed newest first, in pages and without their findings" {
+  with_server(() => {
+    (ann, bo) = (new_auditor("ann"), new_auditor("bo"))
+    reports = [run(ann), run(admin()), run(ann, [Head { seq: 1, hash: "f".repeat(64) }])]
+    page = bo.get("/checks?limit=2")
+    rest = bo.get("/checks?after={page.text_at("next")}")
+    expect page.int_at("items.size") == 2 and rest.int_at("items.size") == 1
+
+    listed = [rest.json_at("items.0"), page.json_at("items.1"), page.json_at("items.0")]
+    for at, report in reports {
+      expect listed[at] == report.body.replace(",\"findings\":{report.json_at("findings")}", "")
+      expect read_again(bo, report).body == report.body
+    }
+
+    for id in ["0", "4", "x", "{Int.max_value()}"] { expect bo.get("/checks/{id}").status() == 404 }
+  })
+}
+
+test "a report outlasts its author and a restart, and the database refuses to change it" {
+  with_server(() => {
+    (report, boss) = (run(new_auditor("ann")), admin())
+    expect boss.delete("/auditors/{boss.get("/auditors").text_at("items.0.id")}").status() == 204
+    expect not try_sql("update report set checked_by = 'bo'")
+    expect not try_sql("delete from report") and not try_sql("truncate report")
+    start([])
+    expect report.text_at("by") == "ann" and read_again(boss, report).body == report.body
   })
 }

@@ -88,7 +88,7 @@ test "neither a stranger nor a node can search" {
   })
 }
 
-fn sheet_rows(client: TestClient, query: Str) -> List<List<Text>> {
+pub fn sheet_rows(client: TestClient, query: Str) -> List<List<Text>> {
   reply = client.get("/entries.csv?{query}")
   expect reply.status() == 200 and reply.header("content-type") == sheets.content_type
   expect reply.header("content-disposition").contains("entries.csv")
