@@ -79,6 +79,7 @@ fn examine(edit tx: Tx, by: Str, given: [Head]) -> Report {
   waiting = ledger.count_waiting(edit tx)
 
   var noted = copy given
+  if highest_unbroken_head(edit tx) is some(earlier) { noted.push(earlier) }
   noted.sort_by(each_head => (each_head.seq, each_head.hash[..]))
   noted.dedup()
 
@@ -96,6 +97,13 @@ fn examine(edit tx: Tx, by: Str, given: [Head]) -> Report {
   }
 
   Report { summary: Flat(summary), findings: AsText(findings) }
+}
+
+fn highest_unbroken_head(edit tx: Tx) -> Head? {
+  tx.one<AsText<Head>>("""
+    select checked_head from report where verdict = 'unbroken'
+    order by (checked_head ->> 'seq')::bigint desc, id limit 1
+    """)?.value
 }
 
 fn check_chain(edit tx: Tx, head: Head, noted: [Head]) -> Conclusion {

@@ -180,3 +180,80 @@ test "a report outlasts its author and a restart, and the database refuses to ch
     expect report.text_at("by") == "ann" and read_again(boss, report).body == report.body
   })
 }
+
+test "waiting and rejected entries give no findings, and have no hash in the chain" {
+  set_time_limit(2m)
+  with_chain(1_500, (ann, eu, entries) => {
+    for seq in [1_503, 1_504] { expect post(eu, entries[seq - 1]).status() == 202 }
+    expect post(eu, Entry { ..copy entries[6], actor: "bo" }).status() == 409
+    first = run(ann)
+    expect findings(first) == "" and first.json_at("head") == json.encode(head_at(entries, 1_500))
+    expect first.int_at("gaps") == 1 and first.int_at("waiting") == 2
+
+    second = run(ann, [head_at(entries, 1_503), head_at(entries, 1_503)])
+    expect findings(second) == "differs 1503"
+    expect second.json_at("noted")
+      == json.encode([head_at(entries, 1_500), head_at(entries, 1_503)])
+
+    damage("update entry set actor = 'mallory' where status <> 'verified'")
+    expect findings(run(ann)) == ""
+  })
+}
+
+// Changes the actor of entry `first`, and makes every later link and hash, and the head's, match.
+fn rewrite_from(first: Size, entries: [Entry]) {
+  var forged = copy entries[first - 1..]
+  forged[0].actor = "mallory"
+  for at in 1..forged.size { forged[at].prev_hash = forged[at - 1].hash() }
+
+  (prev_hashes, hashes) = (forged.map(next => copy next.prev_hash), forged.map(next => next.hash()))
+  damage("update entry set actor = 'mallory' where seq = {first}")
+  damage("""
+    update entry set prev_hash = ({prev_hashes}::text[])[seq - {first} + 1],
+      hash = ({hashes}::text[])[seq - {first} + 1]
+    where seq >= {first}
+    """)
+  damage("update head set hash = {hashes[hashes.size - 1]}")
+}
+
+test "a rewritten chain is only found by a head that's noted from before" {
+  set_time_limit(2m)
+  with_chain(1_500, (ann, _, entries) => {
+    rewrite_from(300, entries[..1_500])
+    expect findings(run(ann)) == ""
+    expect findings(run(ann, [head_at(entries, 299), head_at(entries, 1_200)])) == "differs 1200"
+  })
+}
+
+test "an earlier unbroken report's head is noted unasked" {
+  set_time_limit(2m)
+  with_chain(1_500, (ann, _, entries) => {
+    expect findings(run(admin())) == ""
+    rewrite_from(300, entries[..1_500])
+    for _ in 0..2 { expect findings(run(ann)) == "differs 1500" }
+  })
+}
+
+test "only the highest unbroken head is noted unasked, and all are listed by number and then hash" {
+  with_chain(9, (ann, eu, entries) => {
+    _ = run(ann)
+    _ = post(eu, entries[9])
+    _ = run(ann)
+    _ = post(eu, entries[10])
+    (low, high) = (Head { seq: 10, hash: "0".repeat(64) }, Head { seq: 10, hash: "f".repeat(64) })
+    broken = run(ann, [copy high, head_at(entries, 10), copy low, head_at(entries, 2)])
+    expect findings(broken) == "differs 10"
+    expect broken.json_at("noted")
+      == json.encode([head_at(entries, 2), low, head_at(entries, 10), high])
+    expect run(ann).json_at("noted") == json.encode([head_at(entries, 10)])
+  })
+}
+
+test "a tail that's cut off together with the head differs from an earlier report" {
+  with_chain(3, (ann, _, entries) => {
+    _ = run(ann)
+    damage("delete from entry where seq = 3")
+    damage("update head set seq = 2, highest_seq = 2, hash = {entries[1].hash()}")
+    expect findings(run(ann)) == "differs 3"
+  })
+}
