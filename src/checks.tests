@@ -1,5 +1,7 @@
 import keys
+import tasks
 import server/scenarios { Reply, TestClient, anonymous, start }
+import server/test_db
 import ./entry { Entry }
 import ./search
 import ./scenes { admin, damage, honest_chain, new_auditor, new_node, post, try_sql, with_server }
@@ -255,5 +257,122 @@ test "a tail that's cut off together with the head differs from an earlier repor
     damage("delete from entry where seq = 3")
     damage("update head set seq = 2, highest_seq = 2, hash = {entries[1].hash()}")
     expect findings(run(ann)) == "differs 3"
+  })
+}
+
+test "an entry is altered whichever of its contents is damaged, even if they can't be read" {
+  change = scenes.damaged_contents[each(0..scenes.damaged_contents.size)]
+  with_chain(3, (ann, _, _) => {
+    scenes.drop_constraints()
+    damage("update entry set {change} where seq = 2")
+    expect findings(run(ann)) == "altered 2"
+  })
+}
+
+test "damage to a number, a status or a hash is found" {
+  cases: [(Sql, Str)] = [
+    ("update entry set seq = -2 where seq = 2", "altered -2, unlinked -2, missing 2-2"),
+    (
+      "update entry set seq = 9223372036854775807 where seq = 2",
+      "missing 2-2, stray {Int.max_value()}",
+    ),
+    ("update entry set seq = 3 where seq = 2", "missing 2-2, altered 3, stray 3, wrong_head 3"),
+    ("update entry set status = 'rejected' where seq = 3", "missing 3-3, wrong_head 3"),
+    ("update entry set prev_hash = null where seq = 1", "altered 1, unlinked 1"),
+    ("update entry set hash = null where seq = 2", "altered 2, unlinked 3"),
+    ("update entry set received_at = 'infinity'", ""),
+    ("update head set hash = ''", "wrong_head 3"),
+    ("update head set seq = 5, highest_seq = 5", "missing 4-5, wrong_head 5"),
+    ("delete from entry", "missing 1-3, wrong_head 3"),
+  ]
+
+  (statement, expected) = cases[each(0..cases.size)]
+  with_chain(3, (ann, _, _) => {
+    scenes.drop_constraints()
+    damage(statement)
+    expect findings(run(ann)) == expected
+  })
+}
+
+test "a second verified entry for one number is stray, wherever a batch ends" {
+  seq = each(ledger.batch_size - 1..=ledger.batch_size + 1)
+  with_chain(ledger.batch_size + 2, (ann, _, entries) => {
+    scenes.drop_constraints()
+    ledger.insert_waiting([Entry { ..copy entries[seq - 1], actor: "mallory" }])
+    damage("update entry set status = 'verified'")
+    expect findings(run(ann)) == "stray {seq}"
+  })
+}
+
+test "a check that can't read the head gets 500, and leaves no report" {
+  statements: [Sql] = ["delete from head", "update head set seq = -1"]
+  statement = statements[each(0..statements.size)]
+  with_chain(1, (ann, _, _) => {
+    damage(statement)
+    expect try_check(ann).status() == 500 and ann.get("/checks").int_at("items.size") == 0
+  })
+}
+
+// With a slow database, each delay puts the post that fills the gap between other reads of the
+// check.
+test "a check sees one moment, whenever a post or another check comes" {
+  set_time_limit(5m)
+  delay = 10ms * each(-20..=20)
+  with_chain(1, (ann, eu, entries) => {
+    boss = admin()
+    for at in [2, 3] { _ = post(eu, entries[at]) }
+    scenarios.set_peer("sql", :slow(10ms))
+    replies = tasks.map_index(2, n => {
+      if n == 0 {
+        scenarios.wait(200ms)
+        return try_check(ann, [head_at(entries, 1)])
+      }
+
+      scenarios.wait(200ms + delay)
+      expect post(eu, entries[1]).status() == 200
+      try_check(boss)
+    })
+
+    saved = replies.filter(reply => reply.status() != 503)
+    expect saved.size > 0 and ann.get("/checks").int_at("items.size") == saved.size
+    for report in saved {
+      expect report.status() == 201 and report.text_at("verdict") == "unbroken"
+      expect (report.int_at("head.seq"), report.int_at("gaps"), report.int_at("waiting")) is (
+        1,
+        1,
+        2,
+      ) | (4, 0, 0)
+    }
+  })
+}
+
+test "a check isn't saved if another copy has saved a report since it began" {
+  with_chain(1, (ann, _, _) => {
+    with db.Pool = db.new_pool(), db.Db = test_db.of_scene() {
+      overtaken = db.snapshot(tx => examine(edit tx, "bo", []))
+      _ = run(ann)
+      expect save(overtaken) fails error.Error { status: 503, .. }
+    }
+
+    listed = ann.get("/checks")
+    expect listed.int_at("items.size") == 1 and listed.text_at("items.0.by") == "ann"
+  })
+}
+
+test "whatever fails during a check, its report is saved whole or not at all" {
+  set_time_limit(5m)
+  with_chain(3, (ann, _, _) => {
+    before = ledger.all_rows()
+    reply = simulate(() => try_check(ann, [Head { seq: 2, hash: "f".repeat(64) }]))
+
+    start([])
+    count = ann.get("/checks").int_at("items.size")
+    expect count == 1 or (count == 0 and reply.end is not :status(201))
+    if count == 1 {
+      report = ann.get("/checks/1")
+      expect findings(report) == "differs 2" and report.int_at("head.seq") == 3
+    }
+
+    expect ledger.all_rows() == before and findings(run(ann)) == ""
   })
 }

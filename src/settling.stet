@@ -1,8 +1,8 @@
 // Judges the waiting entries a batch at a time, and saves each verdict.
 part of ledger
 
-// Any number of entries may be waiting, so they're read this many at a time.
-const batch_size = 256
+// There may be any number of entries, so they're read this many at a time.
+pub const batch_size = 256
 
 // A place in the order in which entries are judged, which is by number and then by arrival.
 data Cursor { seq: Size, id: Int }
