@@ -141,6 +141,10 @@ data Numbered is Row { id: Int, listed: Listed }
 
 // Calls `visit` with every verified entry, in order of number and then of arrival.
 pub fn each_verified(edit tx: Tx, visit: fn(Listed)) {
+  // Just after a backlog is verified, Postgres's statistics may say that few entries are. It would
+  // then find and sort all of them for each batch, instead of following the index.
+  _ = tx.one<Text>("select set_config('enable_sort', 'off', true)")
+
   var seq = Int.min_value(), id = Int.min_value()
   loop {
     batch = tx.all<Numbered>("""

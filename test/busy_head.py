@@ -1,5 +1,5 @@
 #!/usr/bin/env python3
-"""While the head is locked, as when a long backlog is verified, queued posts mustn't stop reads."""
+"""While the head is locked, as when a long backlog is verified, queued posts mustn't stop reads or checks."""
 
 import os
 import subprocess
@@ -22,6 +22,7 @@ with running(), ThreadPoolExecutor(SIZE + 1) as pool:
         posts = [pool.submit(eu.send, "POST", "/entries", body) for body in bodies]
         time.sleep(2)
         assert pool.submit(admin.call, "GET", "/head").result(timeout=15)["seq"] == 0
+        assert pool.submit(admin.call, "POST", "/checks", {}).result(timeout=15)["verdict"] == "unbroken"
 
         # The few that hold a connection wait for the lock, and the rest are told to try again.
         deadline = time.monotonic() + 30

@@ -1,5 +1,5 @@
 #!/usr/bin/env python3
-"""Sends more than a batch of the largest entries through posting, recovery, search and download."""
+"""Sends more than a batch of the largest entries through posting, recovery, search, download and a check."""
 
 from service import FIRST_PORT, Client, add_node, chain, log_in, running
 
@@ -21,3 +21,5 @@ with running():
     page = admin.call("GET", "/entries")["items"]
     assert [item["details"] for item in page] == [texts["details"]] * 200
     assert [row["details"] for row in admin.sheet()] == [texts["details"]] * SIZE
+    assert all(item["intact"] for item in page)
+    assert admin.call("POST", "/checks", {})["verdict"] == "unbroken"

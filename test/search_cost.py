@@ -3,30 +3,13 @@
 entries that match, and mustn't go through the table again for each page."""
 
 import itertools
-import os
-import subprocess
 from datetime import date, timedelta
 from urllib.parse import urlencode
 
-from service import add_node, log_in, running
+from service import add_node, log_in, rows_read, running, sql
 
 SIZE, HEAD = 30_000, 24_000
 MOST_PASSES = 10  # for a download and the same search in pages, together
-
-
-def sql(*statements, rows=""):
-    psql = ["psql", "-qAt", "-v", "ON_ERROR_STOP=1", os.environ["DATABASE_URL"]]
-    return subprocess.check_output([*psql, *(f"--command={each}" for each in statements)], input=rows, text=True)
-
-
-def rows_read():
-    printed = sql(
-        # A connection may keep its counts to itself until it ends.
-        """select pg_terminate_backend(pid, 30000) from pg_stat_activity
-        where datname = current_database() and usename = current_user and pid <> pg_backend_pid()""",
-        "select seq_tup_read + idx_tup_fetch from pg_stat_user_tables where relname = 'entry'",
-    )
-    return int(printed.split()[-1])
 
 
 def sample():

@@ -87,3 +87,18 @@ def chain(size, nodes, **texts):
         encoded = [str(field).encode() for field in fields]
         prev_hash = hashlib.sha256(b"".join(b"%d:%s," % (len(field), field) for field in encoded)).hexdigest()
         yield node, {**body, "hash": prev_hash}
+
+
+def sql(*statements, rows=""):
+    psql = ["psql", "-qAt", "-v", "ON_ERROR_STOP=1", os.environ["DATABASE_URL"]]
+    return subprocess.check_output([*psql, *(f"--command={each}" for each in statements)], input=rows, text=True)
+
+
+def rows_read():
+    printed = sql(
+        # A connection may keep its counts to itself until it ends.
+        """select pg_terminate_backend(pid, 30000) from pg_stat_activity
+        where datname = current_database() and usename = current_user and pid <> pg_backend_pid()""",
+        "select seq_tup_read + idx_tup_fetch from pg_stat_user_tables where relname = 'entry'",
+    )
+    return int(printed.split()[-1])
