@@ -28,20 +28,51 @@ fn Findings.add(edit self, finding: Finding) {
   if @first.size < @limit { @first.push(finding) }
 }
 
+// Whether these are entries 1, 2, 3 and so on, each intact and holding the hash of the one before.
+spec fn is_chain(entries: [Seen]) -> Bool {
+  every i in 0..entries.size {
+    entries[i].is_intact
+      and entries[i].seq == i + 1
+      and entries[i].prev_hash == (if i == 0 { zero_hash } else { entries[i - 1].hash })
+  }
+}
+
+// Whether a chain of these entries had this head at some time.
+spec fn had_head(entries: [Seen], head: Head) -> Bool {
+  head.seq <= entries.size
+    and head.hash == (if head.seq == 0 { zero_hash } else { entries[head.seq - 1].hash })
+}
+
 // A check that's under way.
 pub type Audit {
-  head: Head,
+  pub readonly head: Head,
+  pub readonly noted: ProofOnly<List<Head>>,
+  pub readonly seen: ProofOnly<List<Seen>> = proof_only([]),
   reached: Head,            // the highest entry so far that isn't stray
   unconfirmed: List<Head>,  // the noted heads that the chain hasn't agreed with yet
   findings: Findings,
   last_seq: Int? = none,
   last_was_stray: Bool = false,
 }
+  // While nothing has been found, the other fields sum up the entries that were seen.
+  claim @findings.count >= 0
+  claim (@findings.count == 0) == (is_chain(@seen) and @seen.size <= @head.seq)
+  claim if @last_was_stray { @findings.count > 0 }
+  claim if @findings.count == 0 {
+    @reached.seq == @seen.size
+      and had_head(@seen, @reached)
+      and (if @seen.size == 0 { @last_seq is none } else { @last_seq == @reached.seq })
+      and (every noted in @noted { had_head(@seen, noted) or @unconfirmed.has(noted) })
+      and every noted in @unconfirmed { @noted.has(noted) and not had_head(@seen, noted) }
+  }
 
 pub fn Audit.new(head: Head, noted: [Head], most_findings: Size) -> Audit {
+  claim result.head == head and result.noted == noted and result.seen.size == 0
+
   start = Head { seq: 0, hash: zero_hash }
   Audit {
     head,
+    noted: proof_only(noted),
     reached: start,
     unconfirmed: noted.filter(each_head => each_head != start),
     findings: Findings { limit: most_findings },
@@ -51,7 +82,9 @@ pub fn Audit.new(head: Head, noted: [Head], most_findings: Size) -> Audit {
 // Takes the next entry, in order of number and then of arrival.
 pub fn Audit.add(edit self, entry: Seen) {
   require @last_seq is none or (@last_seq is some(last) and last <= entry.seq)
+  claim @seen == old @seen + [entry] and @head == old @head and @noted == old @noted
 
+  @seen = proof_only(@seen + [entry])
   seq = entry.seq
   is_repeat = @last_seq == seq
   is_stray = is_repeat or seq > @head.seq
@@ -80,6 +113,25 @@ pub fn Audit.add(edit self, entry: Seen) {
 
 // Call this once every entry has been added.
 pub fn Audit.finish(self) -> Conclusion {
+  // It's unbroken just if the entries are one chain that ends at the head, and had each noted head.
+  claim (result.verdict is :unbroken)
+    == (is_chain(@seen)
+      and @seen.size == @head.seq
+      and had_head(@seen, @head)
+      and every noted in @noted { had_head(@seen, noted) })
+
+  // An auditor is never reassured if an entry is damaged, or one that they noted is gone or
+  // changed.
+  claim if result.verdict is :unbroken {
+    every entry in @seen {
+      entry.is_intact and every noted in @noted {
+        noted.seq <= @head.seq and if noted.seq == entry.seq { noted.hash == entry.hash }
+      }
+    }
+  }
+
+  claim (result.verdict is :unbroken) == (result.finding_count == 0)
+
   var late = List<Finding>()
   if @reached.seq < @head.seq {
     late.push(Finding { seq: @reached.seq + 1, kind: :missing, last: @head.seq })

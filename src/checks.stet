@@ -60,6 +60,10 @@ const most_findings = 1_000
 const one_at_a_time = slots.Limit { name: "checks", max_per_key: 1 }
 
 fn run_check(caller: SignedIn<Text>, request: CheckRequest) -> Created<Report> {
+  // A check writes nothing but its report, and saves just what it found.
+  claim never uses db.Db.write except [save]
+  claim before save(report) { last examine returned found and report == found }
+
   member = members_sql.get(caller.id) else fail error.new(401)
   noted = request.noted.map(given => Head { seq: given.seq, hash: given.hash })
   saved = slots.try_run(one_at_a_time, "", () => {
@@ -72,6 +76,15 @@ fn run_check(caller: SignedIn<Text>, request: CheckRequest) -> Created<Report> {
 
 // `tx` has to see a single moment, or entries that were verified meanwhile would look stray.
 fn examine(edit tx: Tx, by: Str, given: [Head]) -> Report {
+  // The verdict is for the report's own head and noted heads, which include all that were given.
+  claim if succeeds {
+    last check_chain(_, checked_head, checked_noted) returned conclusion
+      and result.summary.value.verdict == conclusion.verdict
+      and result.summary.value.head.value == checked_head
+      and result.summary.value.noted.value == checked_noted
+      and every each_head in given { checked_noted.has(each_head) }
+  }
+
   head = ledger.head(edit tx)
   checked_at = row.required(tx.one<Moment>("select now()"))
   id = row.required(tx.one<Int>("select coalesce(max(id), 0) + 1 from report"))
@@ -107,6 +120,13 @@ fn highest_unbroken_head(edit tx: Tx) -> Head? {
 }
 
 fn check_chain(edit tx: Tx, head: Head, noted: [Head]) -> Conclusion {
+  claim if succeeds {
+    last Audit.finish(finished) returned conclusion
+      and result == conclusion
+      and finished.head == head
+      and finished.noted == noted
+  }
+
   var check = Audit(head, noted, most_findings)
   ledger.each_verified(edit tx, listed => {
     // An entry that lacks either hash isn't intact, and no true hash is empty.
