@@ -376,3 +376,65 @@ test "whatever fails during a check, its report is saved whole or not at all" {
     expect ledger.all_rows() == before and findings(run(ann)) == ""
   })
 }
+
+// Holds up a check for `time`, once it has read the head, and meanwhile calls `meanwhile`.
+fn held_up_check(client: TestClient, time: Duration, meanwhile: concurrent fn()) -> Reply {
+  with db.Pool = db.new_pool(), db.Db = test_db.of_scene() {
+    (_, reply, _) = tasks.all(
+      () => db.bulk_transaction(tx => {
+        _ = tx.execute_and_count(db.unchecked("lock table report"))
+        _ = Timer.sleep(1s + time)
+      }),
+      () => {
+        scenarios.wait(1s)
+        try_check(client)
+      },
+      () => {
+        scenarios.wait(2s)
+        meanwhile()
+      },
+    )
+
+    reply
+  }
+}
+
+test "a check may take up to 30 minutes, and meanwhile posts go on and other checks get 503" {
+  set_time_limit(2m)
+  (time, is_saved) = each((29m, true), (31m, false))
+  with_chain(1, (ann, eu, entries) => {
+    reply = held_up_check(ann.with_timeout(1h), time, () => {
+      expect post(eu, entries[1]).status() == 200
+      refused = try_check(ann)
+      expect refused.status() == 503 and refused.text_at("code") == "busy"
+    })
+
+    expect reply.status() == if is_saved { 201 } else { 503 }
+    if is_saved {
+      expect findings(reply) == "" and reply.int_at("head.seq") == 1
+    }
+
+    expect ann.get("/checks").int_at("items.size") == if is_saved { 1 } else { 0 }
+    expect run(ann).int_at("head.seq") == 2
+  })
+}
+
+test "a check goes on if its caller hangs up" {
+  with_chain(1, (ann, _, _) => {
+    expect held_up_check(ann.with_timeout(5s), 10s, () => {}).end is not :status(_)
+    expect scenarios.becomes_true(5s, () => ann.get("/checks").int_at("items.size") == 1)
+  })
+}
+
+test "a check leaves no report if its caller is logged out or removed before it ends" {
+  is_removed = each(true, false)
+  with_chain(1, (ann, _, _) => {
+    boss = admin()
+    path = "/auditors/{boss.get("/auditors").text_at("items.0.id")}"
+    reply = held_up_check(ann, 5s, () => {
+      expect (if is_removed { boss.delete(path) } else { ann.post("/logout", "") }).status() == 204
+    })
+
+    expect reply.status() == 401 and boss.get("/checks").int_at("items.size") == 0
+  })
+}
