@@ -67,7 +67,7 @@ fn run_check(caller: SignedIn<Text>, request: CheckRequest) -> Created<Report> {
   member = members_sql.get(caller.id) else fail error.new(401)
   noted = request.noted.map(given => Head { seq: given.seq, hash: given.hash })
   saved = slots.try_run(one_at_a_time, "", () => {
-    var nothing = ()
+    var nothing = ()  // A long snapshot takes somewhere to write to, and a check needs none.
     save(db.long_snapshot(edit nothing, (tx, _) => examine(edit tx, member.name, noted)))
   })
 
