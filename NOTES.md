@@ -1,11 +1,9 @@
 # Notes
 
 ## Open questions about the spec
-- **Can a head that a check notes unasked ever be withdrawn?** No. If a check calls a rewritten
-  chain `unbroken`, and an operator then puts the true entries back, every later check finds
-  `differs` at the forged head. The alternative is a route by which the admin sets a report aside.
-- **What does a check say if the head's row is missing, or its number can't be read?** A report
-  needs a head, so the check gets 500 and leaves none. The alternative is a seventh kind of finding.
+- **What if a true entry is withdrawn by a slip, and a rival then takes its number?** It stays out for
+  good, as any entry does that loses its number (rules 5 and 6). The ticket's case 3 asks for that,
+  so rule 14 only holds until then. The alternative is to hold the rival back until the admin decides.
 
 ## Rules that must always hold
 1. The head points at the highest entry whose whole chain back to the first is present and verified.
@@ -23,6 +21,11 @@
 10. A check never changes an entry, the head or the gaps.
 11. A report is saved whole or not at all. It's then kept for good and never changes, even when its
     author is removed.
+12. Only the admin withdraws an entry, and only one that's waiting. Auditors can still see it, since
+    nothing removes it.
+13. A gap that only a withdrawn entry caused is gone, and stays gone after a restart.
+14. A withdrawal never keeps a true entry out of the chain for good. If it's posted again when it's
+    next and links to the head, it's verified.
 
 ## Other rules
 - There's one chain for all nodes. They agree among themselves who takes the next number.
@@ -35,9 +38,16 @@
   If it's outside those years in UTC, no search with both dates finds it.
 - What one node stores isn't limited, and rejected entries are kept for good.
 - A gap is a run of numbers above the head, up to the highest ever received, for which no entry is
-  waiting. So the number of a dropped or rejected entry is listed until it's filled.
-- A gap can't be written off. A mistaken, far too high number leaves one until the chain gets there,
-  even once its key is revoked. So does damage that raises the stored highest number.
+  waiting. So the number of a dropped or rejected entry is listed until it's filled. A withdrawn
+  entry counts as never received, even if an earlier copy of it was dropped.
+- A dropped entry counts at the number that it was posted with. It isn't stored, so withdrawing it
+  gets 404 until it has been posted again.
+- Damage that raises the stored highest number leaves a gap until the next withdrawal.
+- A waiting entry can be withdrawn even if it's damaged. Asking again gets 409 once it's verified.
+- A withdrawn entry isn't counted as waiting, judged or dropped, and stays `withdrawn` if another
+  takes its number. If it's verified after all, it keeps its `received_at`, and what was posted
+  replaces any damage to its contents.
+- A withdrawal takes its turn among the posts. Behind a backlog it gets 503 within 30 s.
 - An entry that was told `waiting` may be rejected or dropped later. A node should keep each entry
   until the head has passed it, and can post it again to learn its status.
 - A waiting entry is damaged if its contents no longer give its stored hash. It's dropped and logged
@@ -56,7 +66,7 @@
 - Revoking a key waits for that key's posts, which may be waiting for a backlog. After 30 s the
   admin gets 503, and the key stays live until they try again.
 - A search's dates are days of `occurred_at` in UTC, and include both ends. Results are in order of
-  number and then of arrival, and include waiting and rejected entries unless `status` is given.
+  number and then of arrival, and include entries of every status unless `status` is given.
   A filter that's empty, or whose name is misspelled, is ignored.
 - A spreadsheet shows one moment. It has a ' before any cell that could run as a formula or be
   changed as a number, and may have one inside a cell, as in `ann,'@team`. So check hashes against
@@ -68,7 +78,9 @@
   whether or not a check has run. That says nothing of its link.
 - A check sees one moment, which is its `checked_at`. It doesn't hold up posts or wait for a backlog,
   and may take up to 30 minutes. A `broken` report stops nothing.
-- Every check also notes the highest head of any earlier `unbroken` report.
+- Every check also notes the highest head of any earlier `unbroken` report. That can't be set aside,
+  even if the head was forged and the true entries have been put back.
+- If the head's row is missing, or its number can't be read, a check gets 500 and leaves no report.
 - A check gets 503 `busy` at once if its copy of the service is running another, or at its end if
   another copy has saved a report meanwhile. So each report has taken in all those before it.
 - A check goes on if its caller hangs up. If they're logged out or removed before it ends, it gets
