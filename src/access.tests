@@ -43,8 +43,18 @@ fn set_up_roles(name: Str) -> Customer {
       (copy boss, "POST /entries"),
     ],
     never_changes: [
-      ([copy boss, copy auditor], "select * from entry"),
-      ([boss, auditor], "select * from head"),
+      ([copy auditor], "select * from entry"),
+      ([auditor], "select * from head"),
+      // All that the admin can do is to withdraw what's waiting.
+      (
+        [copy boss],
+        """
+          select id, seq, prev_hash, node, action, actor, subject, details, occurred_at, hash,
+            received_at, replace(status, 'withdrawn', 'waiting')
+          from entry
+          """,
+      ),
+      ([boss], "select * from head"),
     ],
     never_sees: [([node], "select details from entry")],
   }

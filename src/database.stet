@@ -151,5 +151,19 @@ pub Migrations is db.Schema {
     ),
     db_rules.on_update("report_is_final", "report", "false"),
     db_rules.on_delete("report_stays", "report", "false"),
+    // An entry can be withdrawn wherever the head is. The stored rows have passed a stricter check,
+    // so they aren't read again. An older build can't read the status, so it mustn't start.
+    db.step(
+      "allow_withdrawn",
+      """
+        alter table entry drop constraint if exists entry_status_check,
+          add constraint entry_status_check
+            check (status in ('waiting', 'verified', 'rejected', 'withdrawn')) not valid;
+        drop trigger if exists head_has_reached_settled_entry on entry;
+        create constraint trigger head_has_reached_settled_entry after update on entry
+          initially deferred for each row when (new.status in ('verified', 'rejected'))
+          execute function head_has_reached_settled_entry()
+        """,
+    ).block_rollback(),
   ]
 }

@@ -1,9 +1,9 @@
-// The route by which nodes post their entries.
+// The routes by which nodes post their entries, and the admin withdraws a mistaken one.
 import error
 import json { Json }
 import server/api_keys_sql
 import server/db { Tx }
-import server/http { Response, SignedIn }
+import server/http { Response, SignedIn, Staff }
 import server/slots
 import server/verbs { Verbs }
 import ./access
@@ -19,6 +19,8 @@ pub fn add_routes(edit router: http.Router<Text>) {
   router.with(access.nodes_only, group => {
     group.with(limits, posts => posts.write("POST /entries", post_entry))
   })
+
+  router.write("POST /entries/withdraw", withdraw_entry)
 }
 
 // This is the last number that every JSON reader keeps exactly.
@@ -54,17 +56,18 @@ data Posted is Json {
   hash: Hash? = none,
 }
 
-// Posts take turns at the head, and each holds a connection while it waits there. So only a few go
+// Writes take turns at the head, and each holds a connection while it waits there. So only a few go
 // at once, and a long turn leaves connections for those who read.
-const posts_at_once = 4
+const writes_at_once = 4
+
+fn in_turn<T: Owned, E>(write: fn() -> T fails E) -> T {
+  slots.run_when_free("posts", () => writes_at_once, 10s, write) else fail busy()
+}
 
 pub fn busy() -> error.Error { error.with_retry_after(error.new(503, code: "busy"), 5s) }
 
 fn post_entry(caller: SignedIn<Text>, posted: Posted) -> Response {
-  receipt = slots.run_when_free("posts", () => posts_at_once, 10s, () => {
-    db.transaction(tx => store(edit tx, caller, posted))
-  }) else fail busy()
-
+  receipt = in_turn(() => db.transaction(tx => store(edit tx, caller, posted)))
   match receipt.status {
     :verified => http.json(200, json.encode(receipt))
     :waiting => http.json(202, json.encode(receipt))
@@ -72,6 +75,7 @@ fn post_entry(caller: SignedIn<Text>, posted: Posted) -> Response {
       "The entry doesn't hold the hash of the one before it, or another has taken its number.",
       code: "rejected",
     )
+    :withdrawn => fail error.conflict("The admin has withdrawn this entry.", code: "withdrawn")
   }
 }
 
@@ -94,4 +98,17 @@ fn store(edit tx: Tx, caller: SignedIn<Text>, posted: Posted) -> ledger.Receipt 
   }
 
   ledger.record(edit tx, new)
+}
+
+data Named is Json { seq: Seq, hash: Hash }
+data Withdrawn is Json { seq: Int, hash: Text, status: ledger.Status }
+
+fn withdraw_entry(_: Staff<Text>, named: Named) -> Withdrawn {
+  status = in_turn(() => db.transaction(tx => ledger.withdraw(edit tx, named.seq, named.hash)))
+  match error.found(status) {
+    :withdrawn => Withdrawn { seq: named.seq, hash: named.hash, status: :withdrawn }
+    :verified => fail error.conflict("The entry is in the chain, for good.", code: "verified")
+    :rejected => fail error.conflict("The entry was rejected, for good.", code: "rejected")
+    :waiting => panic("a waiting entry can always be withdrawn")
+  }
 }

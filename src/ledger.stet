@@ -1,6 +1,6 @@
 // The chain as it's stored. No other module can write to its tables, and every write here follows
 // `lock_head` in the same transaction.
-part settling
+part settling, withdrawing
 
 import csv
 import error
@@ -13,7 +13,7 @@ import server/tables
 import ./chain { Head, Link, Outcome }
 import ./entry { Action, Entry }
 
-pub type Status = waiting | verified | rejected
+pub type Status = waiting | verified | rejected | withdrawn
 pub Status is Json
 pub Status is Row
 
@@ -101,13 +101,16 @@ pub fn entries_at(moment: Mark, wanted: Status?) -> sql.Rows<Arrival> {
   reached = moment.head_seq + 1
   rows = match wanted {
     none => readable()
-    some(:waiting) => readable().where("status = 'waiting' or seq > {reached}")
+    some(:waiting) =>
+      readable().where("status = 'waiting' or (seq > {reached} and status <> 'withdrawn')")
+    some(:withdrawn) => readable().where("status = 'withdrawn'")
     some(settled) => readable().where("status = {settled} and seq <= {reached}")
   }
 
   """
     select id, seq, occurred_at, node, action, actor, subject, details, prev_hash, hash, received_at,
-      indexed_time, case when seq > {reached} then 'waiting' else status end as status
+      indexed_time,
+      case when seq > {reached} and status <> 'withdrawn' then 'waiting' else status end as status
     from {rows} as stored where id <= {moment.last_id}
     """
 }
@@ -174,24 +177,32 @@ pub fn record(edit tx: Tx, new: Entry) -> Receipt {
   }
 
   claim if succeeds {
-    last save_head(_, saved, _) returned _ and result.head == saved
+    (last save_head(_, saved, _) returned _ and result.head == saved)
+      or (result.status is :withdrawn and insert never called)
   }
 
   hash = new.hash()
   var current = lock_head(edit tx)
-  if waiting_copy(edit tx, new.seq, hash) is some(link) and current.should_drop(link) {
-    drop(edit tx, link)
+  match status_of(edit tx, new.seq, hash) {
+    some(:waiting) => {
+      if waiting_copy(edit tx, new.seq, hash) is some(link) and current.should_drop(link) {
+        drop(edit tx, link)
+      }
+    }
+    some(:withdrawn) => return Receipt { seq: new.seq, hash, status: :withdrawn, head: current }
+    some(:verified) | some(:rejected) | none => {}
   }
 
   insert(edit tx, new, hash)
   if not current.is_short_of(new.seq) { current = settle(edit tx, current, new.seq, :first_gap) }
 
   save_head(edit tx, current, new.seq)
-  status = row.required(
-    tx.one<Status>("select status from {Entries.rows()} where seq = {new.seq} and hash = {hash}")
-  )
-
+  status = row.required(status_of(edit tx, new.seq, hash))
   Receipt { seq: new.seq, hash, status, head: current }
+}
+
+fn status_of(edit tx: Tx, seq: Size, hash: Str) -> Status? {
+  tx.one<Status>("select status from {Entries.rows()} where seq = {seq} and hash = {hash}")
 }
 
 fn insert(edit tx: Tx, new: Entry, hash: Str) {

@@ -47,12 +47,23 @@ claim before ledger.insert(_, new, _) inside db.transaction {
   ledger.lock_head returned _ and last api_keys_sql.lock_device returned node and new.node == node
 }
 
+// Only the admin's route withdraws an entry, and only one that it found waiting under the lock.
+claim never uses ledger.mark_withdrawn except [intake.withdraw_entry]
+
+claim before ledger.mark_withdrawn(_, id) inside db.transaction {
+  ledger.lock_head returned _
+    and last ledger.find returned some(found)
+    and found.id == id
+    and found.listed.status is :waiting
+}
+
 // A new function that writes has to be listed here. If it's the ledger's, give it a rule above.
 claim never uses Db.write except [
   ledger.insert,
   ledger.set_status,
   ledger.drop,
   ledger.save_head,
+  ledger.mark_withdrawn,
   nodes.add_node,
   checks.save,
 ]

@@ -81,6 +81,14 @@ pub fn body_of(sent: Entry) -> Text { json.encode(sent).replace("\"node\":\"{sen
 
 pub fn post(node: TestClient, sent: Entry) -> Reply { node.post("/entries", body_of(sent)) }
 
+pub fn withdraw_pair(client: TestClient, seq: Int, hash: Str) -> Reply {
+  client.post("/entries/withdraw", json.object().put("seq", seq).put("hash", hash).finish())
+}
+
+pub fn withdraw(client: TestClient, sent: Entry) -> Reply {
+  withdraw_pair(client, sent.seq, sent.hash())
+}
+
 pub fn head_seq(client: TestClient) -> Int { client.get("/head").int_at("seq") }
 
 // Every stored entry's number and status, as in "1 verified, 3 waiting".
