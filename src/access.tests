@@ -54,7 +54,7 @@ fn set_up_roles(name: Str) -> Customer {
           from entry
           """,
       ),
-      ([boss], "select * from head"),
+      ([boss], "select seq, hash from head"),
     ],
     never_sees: [([node], "select details from entry")],
   }

@@ -165,5 +165,20 @@ pub Migrations is db.Schema {
           execute function head_has_reached_settled_entry()
         """,
     ).block_rollback(),
+    // The number and hash of each entry that was posted above the head, until it's withdrawn. They
+    // outlast the entry's damage or drop, so a withdrawal can work out `highest_seq` again. Of the
+    // entries that were dropped before this step, only a number that's still the highest is known.
+    db.step(
+      "create_received",
+      """
+        create table received (seq bigint not null, hash text not null, primary key (seq, hash));
+        insert into received
+          select entry.seq, coalesce(entry.hash, '') from entry, head
+          where entry.seq > head.seq and entry.seq <= head.highest_seq
+          union
+          select highest_seq, '' from head
+          where highest_seq > seq and not exists (select 1 from entry where entry.seq = highest_seq)
+        """,
+    ),
   ]
 }

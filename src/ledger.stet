@@ -23,6 +23,9 @@ Heads is tables.Shared { name = "head" }
 type Entries {}
 Entries is tables.Shared { name = "entry" }
 
+type Received {}
+Received is tables.Shared { name = "received" }
+
 pub fn head(edit tx: Tx) -> Head {
   row.required(tx.one<Head>("select seq, hash from {Heads.rows()}"))
 }
@@ -117,8 +120,8 @@ pub fn entries_at(moment: Mark, wanted: Status?) -> sql.Rows<Arrival> {
 
 pub data Gap is Json, Row { first: Int, last: Int }
 
-// The runs of numbers above the head, up to the highest ever received, for which no entry waits.
-// An entry that waits outside that range has a damaged number.
+// The runs of numbers above the head, up to the highest that was received and not withdrawn, for
+// which no entry waits. An entry that waits outside that range has a damaged number.
 pub fn gaps() -> sql.Rows<Gap> {
   """
     select previous + 1 as first, seq - 1 as last
@@ -196,6 +199,7 @@ pub fn record(edit tx: Tx, new: Entry) -> Receipt {
   insert(edit tx, new, hash)
   if not current.is_short_of(new.seq) { current = settle(edit tx, current, new.seq, :first_gap) }
 
+  if new.seq > current.seq { note_received(edit tx, new.seq, hash) }
   save_head(edit tx, current, new.seq)
   status = row.required(status_of(edit tx, new.seq, hash))
   Receipt { seq: new.seq, hash, status, head: current }
@@ -213,6 +217,12 @@ fn insert(edit tx: Tx, new: Entry, hash: Str) {
       {new.details}, {new.occurred_at}, {hash})
     on conflict (seq, hash) do nothing
     """)
+}
+
+fn note_received(edit tx: Tx, seq: Size, hash: Str) {
+  tx.execute(
+    "insert into {Received.rows()} (seq, hash) values ({seq}, {hash}) on conflict do nothing"
+  )
 }
 
 fn waiting_copy(edit tx: Tx, seq: Size, hash: Str) -> Link? {
@@ -243,7 +253,9 @@ pub fn recover(edit tx: Tx) -> Head {
   current = settle(edit tx, start, 1, :end)
 
   // This comes after the drops, so that a number which was itself damaged isn't listed as a gap.
-  highest = row.required(tx.one<Int>("select coalesce(max(seq), 0) from {Entries.rows()}"))
+  highest = row.required(
+    tx.one<Int>("select coalesce(max(seq), 0) from {Entries.rows()} where status <> 'withdrawn'")
+  )
   save_head(edit tx, current, highest)
   current
 }

@@ -28,6 +28,7 @@ claim before ledger.settle(_, start, _, _) inside db.transaction {
 
 claim before ledger.set_status(_, _, _) inside db.transaction { ledger.lock_head returned _ }
 claim before ledger.save_head(_, _, _) inside db.transaction { ledger.lock_head returned _ }
+claim before ledger.note_received(_, _, _) inside db.transaction { ledger.lock_head returned _ }
 
 // Each of these has claims about the head that it saves.
 claim never uses ledger.save_head except [ledger.record, ledger.recover]
@@ -57,13 +58,20 @@ claim before ledger.mark_withdrawn(_, id) inside db.transaction {
     and found.listed.status is :waiting
 }
 
+// A number only stops counting toward the gaps when an entry is withdrawn.
+claim before ledger.forget_received(_, _, _) inside db.transaction {
+  ledger.mark_withdrawn returned _
+}
+
 // A new function that writes has to be listed here. If it's the ledger's, give it a rule above.
 claim never uses Db.write except [
   ledger.insert,
   ledger.set_status,
   ledger.drop,
   ledger.save_head,
+  ledger.note_received,
   ledger.mark_withdrawn,
+  ledger.forget_received,
   nodes.add_node,
   checks.save,
 ]

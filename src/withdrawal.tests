@@ -1,8 +1,12 @@
 // Withdrawals, as the admin, an auditor and a node see them.
 import keys
+import sql
 import server/scenarios { Reply, TestClient, anonymous, start }
+import server/test_db
+import ./database
 import ./entry { Entry }
 import ./ledger
+import ./main
 import ./search
 import ./scenes {
   admin, damage, gaps, honest_chain, new_auditor, new_node, post, try_sql, with_server, withdraw,
@@ -127,5 +131,139 @@ test "a damaged entry can be withdrawn, and then neither startup nor a post drop
     start([])
     expect post(eu, true_entry(11)).int_at("head.seq") == 11
     expect boss.get("/entries?status=withdrawn").json_at("items.0.intact") == "false"
+  })
+}
+
+fn expect_lasting_gaps(client: TestClient, expected: Str) {
+  expect gaps(client) == expected
+  start([])
+  expect gaps(client) == expected
+}
+
+test "a gap that only a withdrawn entry caused is gone, for a check too, and after a restart" {
+  with_waiting([mistaken()], (boss, eu) => {
+    expect gaps(eu) == "11-11999" and withdraw(boss, mistaken()).status() == 200
+    expect is_conflict(post(eu, mistaken()), "withdrawn")
+    expect_lasting_gaps(eu, "")
+    report = new_auditor("ann").post("/checks", "\{}")
+    expect report.text_at("verdict") == "unbroken"
+    expect report.int_at("gaps") == 0 and report.int_at("waiting") == 0
+  })
+}
+
+test "each withdrawal leaves the gaps that the other entries cause" {
+  with_waiting([true_entry(13), true_entry(14), mistaken()], (boss, eu) => {
+    expect gaps(eu) == "11-12, 15-11999"
+    for (sent, left) in [(mistaken(), "11-12"), (true_entry(13), "11-13"), (true_entry(14), "")] {
+      expect withdraw(boss, sent).status() == 200
+      expect_lasting_gaps(eu, left)
+    }
+  })
+}
+
+test "a rejected entry's number still counts" {
+  with_waiting([mistaken()], (boss, eu) => {
+    expect post(eu, Entry { ..true_entry(11), prev_hash: "f".repeat(64) }).status() == 409
+    expect withdraw(boss, mistaken()).status() == 200
+    expect_lasting_gaps(eu, "11-11")
+  })
+}
+
+const damages: [Sql] = [
+  "actor = 'mallory'",
+  "hash = repeat('f', 64)",
+  "seq = 12",
+  "seq = 9000",
+  "seq = 20000",
+]
+
+test "a dropped entry still counts at its true number, whether it's dropped before or after" {
+  (change, is_dropped_first) = (damages[each(0..damages.size)], each(true, false))
+  with_waiting([true_entry(15), mistaken()], (boss, eu) => {
+    damage("update entry set {change} where seq = 15")
+    if is_dropped_first {
+      start([])
+      expect withdraw(boss, true_entry(15)).status() == 404
+    }
+
+    expect withdraw(boss, mistaken()).status() == 200
+    if not is_dropped_first { start([]) }
+    expect above_ten() == "12000 withdrawn"
+    expect_lasting_gaps(eu, "11-15")
+  })
+}
+
+test "a damaged entry that's withdrawn as a search shows it leaves no gap" {
+  change = damages[each(0..damages.size)]
+  with_waiting([mistaken()], (boss, eu) => {
+    damage("update entry set {change} where seq = 12000")
+    shown = boss.get("/entries?status=waiting")
+    (seq, hash) = (shown.int_at("items.0.seq"), shown.text_at("items.0.hash"))
+    expect scenes.withdraw_pair(boss, seq, hash).status() == 200
+    expect_lasting_gaps(eu, "")
+    expect above_ten() == "{seq} withdrawn"
+  })
+}
+
+test "a withdrawn entry leaves no gap though an earlier copy was dropped, but a dropped rival does" {
+  (actor, left) = each(("ann", ""), ("bo", "11-12000"))
+  with_waiting([Entry { ..mistaken(), actor }], (boss, eu) => {
+    damage("update entry set subject = '' where seq = 12000")
+    start([])
+    expect post(eu, mistaken()).status() == 202 and withdraw(boss, mistaken()).status() == 200
+    expect_lasting_gaps(eu, left)
+  })
+}
+
+test "an entry that another program stored still counts" {
+  with_waiting([mistaken()], (boss, eu) => {
+    ledger.insert_waiting([true_entry(13)])
+    expect withdraw(boss, mistaken()).status() == 200
+    expect_lasting_gaps(eu, "11-12")
+  })
+}
+
+test "a withdrawal undoes damage that raised the highest number" {
+  with_waiting([true_entry(13), true_entry(15)], (boss, eu) => {
+    damage("update head set highest_seq = 9000")
+    expect withdraw(boss, true_entry(13)).status() == 200
+    expect_lasting_gaps(eu, "11-14")
+  })
+}
+
+// Starts on a database from before withdrawals, in which the chain is empty and these entries wait.
+// Each is stored with the actor "ann", so one that has another is damaged.
+fn with_old_database(waiting: [Entry], highest: Int, scene: fn(TestClient)) {
+  old_steps = database.Migrations.steps[..22]  // up to "report_stays"
+  settings: [Str] = ["ADMIN_NAME=admin", "ADMIN_PASSWORD={scenes.admin_password}"]
+  var inserts: List<Sql> = [
+    "insert into node values ('eu')",
+    "update head set highest_seq = {highest}",
+  ]
+  for sent in waiting {
+    inserts.push("""
+      insert into entry (seq, prev_hash, node, action, actor, subject, details, occurred_at, hash)
+      values ({sent.seq}, {sent.prev_hash}, 'eu', 'push', 'ann', {sent.subject}, '',
+        {sent.occurred_at}, {sent.hash()})
+      """)
+  }
+
+  test_db.run(main.main, old_steps, settings: settings, inserts: inserts, () => scene(admin()))
+}
+
+test "in an older database, waiting entries count, even one that the first startup drops" {
+  damaged = Entry { ..true_entry(15), actor: "bo" }
+  with_old_database([true_entry(13), damaged, mistaken()], 12_000, boss => {
+    expect gaps(boss) == "1-12, 14-11999" and withdraw(boss, mistaken()).status() == 200
+    expect_lasting_gaps(boss, "1-12, 14-15")
+  })
+}
+
+// Entry 15 was dropped before the upgrade.
+test "in an older database, a dropped entry only counts if its number was the highest" {
+  (waiting, highest, left) = each((true_entry(13), 15, "1-15"), (mistaken(), 12_000, ""))
+  with_old_database([copy waiting], highest, boss => {
+    expect withdraw(boss, waiting).status() == 200
+    expect_lasting_gaps(boss, left)
   })
 }

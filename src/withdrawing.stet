@@ -12,9 +12,27 @@ pub fn withdraw(edit tx: Tx, seq: Size, hash: Str) -> Status? {
   if found.listed.status is not :waiting { return found.listed.status }
 
   mark_withdrawn(edit tx, found.id)
+  forget_received(edit tx, hash, found.listed.contents()?.hash())
   Status.withdrawn
 }
 
 fn mark_withdrawn(edit tx: Tx, id: Int) {
   tx.execute("update {Entries.rows()} set status = 'withdrawn' where id = {id}")
+}
+
+// Lowers the highest number to what it would be if the entry had never come. If it's damaged,
+// either its stored hash or the one that its contents give is still the hash that it came with.
+fn forget_received(edit tx: Tx, stored_hash: Str, rehashed: Str?) {
+  tx.execute("delete from {Received.rows()} where hash = {stored_hash} or hash = {rehashed}")
+
+  // An entry that an older build or another program stored counts by the number that it has now.
+  tx.execute("""
+    update {Heads.rows()} set highest_seq = greatest(
+      seq,
+      (select max(received.seq) from {Received.rows()}),
+      (select max(entry.seq) from {Entries.rows()}
+        where entry.status <> 'withdrawn' and entry.seq <= head.highest_seq
+          and entry.seq > (select greatest(max(received.seq), head.seq) from {Received.rows()})
+          and not exists (select 1 from {Received.rows()} where received.hash = entry.hash)))
+    """)
 }
