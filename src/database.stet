@@ -180,5 +180,24 @@ pub Migrations is db.Schema {
           where highest_seq > seq and not exists (select 1 from entry where entry.seq = highest_seq)
         """,
     ),
+    // A withdrawn entry is no longer final, but a transaction that changes one has to verify it.
+    db.step(
+      "withdrawn_entry_can_only_join",
+      """
+        create function withdrawn_entry_can_only_join() returns trigger language plpgsql as $$
+        begin
+          if exists (
+            select 1 from entry
+            where id = old.id and seq = old.seq and hash = old.hash and status = 'verified')
+          then return null; end if;
+          raise check_violation using message = 'a withdrawn entry was changed, and not verified';
+        end $$;
+        create constraint trigger withdrawn_entry_can_only_join after update on entry
+          initially deferred for each row when (old.status = 'withdrawn')
+          execute function withdrawn_entry_can_only_join()
+        """,
+    ),
+    db_rules.on_update("judged_entry_is_final", "entry", "old.status in ('waiting', 'withdrawn')"),
+    db_rules.drop("settled_entry_is_final"),
   ]
 }

@@ -1,4 +1,5 @@
 import keys
+import sql
 import server/scenarios
 import ./entry { Entry }
 import ./ledger { insert_waiting }
@@ -79,6 +80,34 @@ test "the database refuses a second verified entry for one number" {
     insert_waiting([Entry { ..first, actor: "mallory" }])
     expect not try_sql("update entry set status = 'verified' where status = 'waiting'")
     expect try_sql("update entry set status = 'rejected' where status = 'waiting'")
+  })
+}
+
+test "the database only lets a waiting entry be withdrawn, and a withdrawn one be verified" {
+  with_server(() => {
+    (eu, entries) = (new_node("eu"), honest_chain(3))
+    for sent in [copy entries[0], Entry { ..copy entries[0], actor: "bo" }, copy entries[2]] {
+      _ = post(eu, sent)
+    }
+
+    expect not try_sql("update entry set status = 'withdrawn' where status = 'verified'")
+    expect not try_sql("update entry set status = 'withdrawn' where status = 'rejected'")
+    expect try_sql("update entry set status = 'withdrawn' where status = 'waiting'")
+    expect post(eu, entries[1]).int_at("head.seq") == 2
+
+    expect not try_sql("delete from entry where seq = 3")
+    changes: [Sql] = [
+      "actor = 'bo'",
+      "status = 'waiting'",
+      "status = 'verified'",
+      "status = 'gone'",
+    ]
+    for change in changes {
+      expect not try_sql("update entry set {change} where seq = 3")
+    }
+
+    expect not try_sql("update entry set status = 'rejected', prev_hash = '' where seq = 3")
+    expect stored() == "1 verified, 1 rejected, 2 verified, 3 withdrawn"
   })
 }
 

@@ -75,7 +75,10 @@ fn post_entry(caller: SignedIn<Text>, posted: Posted) -> Response {
       "The entry doesn't hold the hash of the one before it, or another has taken its number.",
       code: "rejected",
     )
-    :withdrawn => fail error.conflict("The admin has withdrawn this entry.", code: "withdrawn")
+    :withdrawn => fail error.conflict(
+      "The admin has withdrawn this entry. It's only taken if it's next, and links to the head.",
+      code: "withdrawn",
+    )
   }
 }
 

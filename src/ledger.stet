@@ -167,6 +167,7 @@ pub fn each_verified(edit tx: Tx, visit: fn(Listed)) {
 pub data Receipt is Json { seq: Int, hash: Text, status: Status, head: Head }
 
 // Stores an entry, unless it's stored intact already, and moves the head as far as it can then go.
+// One that's withdrawn is refused, unless it can join the chain at once.
 pub fn record(edit tx: Tx, new: Entry) -> Receipt {
   // Any other time would be read back changed, and the entry would be dropped as damaged.
   proved require earliest_shown < new.occurred_at < latest_shown
@@ -192,7 +193,13 @@ pub fn record(edit tx: Tx, new: Entry) -> Receipt {
         drop(edit tx, link)
       }
     }
-    some(:withdrawn) => return Receipt { seq: new.seq, hash, status: :withdrawn, head: current }
+    some(:withdrawn) => {
+      if new.seq != current.seq + 1 or new.prev_hash != current.hash {
+        return Receipt { seq: new.seq, hash, status: :withdrawn, head: current }
+      }
+
+      reinstate(edit tx, new, hash)
+    }
     some(:verified) | some(:rejected) | none => {}
   }
 

@@ -203,7 +203,10 @@ test "the first to arrive wins a number, wherever a batch ends among its rivals"
 
 // Every row of the chain's tables, with all of its columns.
 pub fn all_rows() -> List<List<Text?>> {
-  test_db.rows("select entry::text from entry union all select head::text from head order by 1")
+  test_db.rows("""
+    select entry::text from entry union all select head::text from head
+    union all select received::text from received order by 1
+    """)
 }
 
 fn expect_refusal_to_start(reason: Str) {

@@ -63,6 +63,15 @@ claim before ledger.forget_received(_, _, _) inside db.transaction {
   ledger.mark_withdrawn returned _
 }
 
+// A withdrawn entry only comes back if it can follow the head, and by its own node's live key.
+claim before ledger.reinstate(_, new, _) inside db.transaction {
+  last ledger.lock_head returned locked
+    and new.seq == locked.seq + 1
+    and new.prev_hash == locked.hash
+    and last api_keys_sql.lock_device returned node
+    and new.node == node
+}
+
 // A new function that writes has to be listed here. If it's the ledger's, give it a rule above.
 claim never uses Db.write except [
   ledger.insert,
@@ -72,6 +81,7 @@ claim never uses Db.write except [
   ledger.note_received,
   ledger.mark_withdrawn,
   ledger.forget_received,
+  ledger.reinstate,
   nodes.add_node,
   checks.save,
 ]

@@ -116,7 +116,7 @@ test "only the admin withdraws, only what's waiting, and a refusal changes nothi
   })
 }
 
-test "a damaged entry can be withdrawn, and then neither startup nor a post drops it" {
+test "a damaged entry can be withdrawn, is never dropped, and doesn't keep the true one out" {
   change = scenes.damaged_contents[each(0..scenes.damaged_contents.size)]
   with_waiting([true_entry(12)], (boss, eu) => {
     _ = new_node("us")
@@ -131,6 +131,59 @@ test "a damaged entry can be withdrawn, and then neither startup nor a post drop
     start([])
     expect post(eu, true_entry(11)).int_at("head.seq") == 11
     expect boss.get("/entries?status=withdrawn").json_at("items.0.intact") == "false"
+
+    expect post(eu, true_entry(12)).int_at("head.seq") == 12
+    expect above_ten() == "11 verified, 12 verified"
+    expect boss.post("/checks", "\{}").text_at("verdict") == "unbroken"
+  })
+}
+
+test "an entry that was withdrawn by a slip is verified if it's posted again when it's next" {
+  with_waiting([true_entry(12), true_entry(13)], (boss, eu) => {
+    expect withdraw(boss, true_entry(12)).status() == 200
+    received_at = boss.get("/entries").text_at("items.10.received_at")
+    expect is_conflict(post(eu, true_entry(12)), "withdrawn")
+    filler = post(eu, true_entry(11))
+    expect filler.status() == 200 and filler.int_at("head.seq") == 11 and gaps(eu) == "12-12"
+
+    start([])
+    expect eu.get("/head").int_at("seq") == 11
+    again = post(eu, true_entry(12))
+    expect again.status() == 200 and again.int_at("head.seq") == 13 and gaps(eu) == ""
+    page = boss.get("/entries")
+    expect page.int_at("items.size") == 13 and page.int_at("items.11.seq") == 12
+    expect page.text_at("items.11.status") == "verified"
+    expect page.text_at("items.11.received_at") == received_at
+    expect boss.get("/entries?status=withdrawn").int_at("items.size") == 0
+    expect is_conflict(withdraw(boss, true_entry(12)), "verified")
+  })
+}
+
+test "a withdrawn entry that's next and doesn't link stays withdrawn, and leaves no gap" {
+  wrong_link = Entry { ..true_entry(12), prev_hash: "f".repeat(64) }
+  with_waiting([copy wrong_link], (boss, eu) => {
+    expect withdraw(boss, wrong_link).status() == 200 and post(eu, true_entry(11)).status() == 200
+    before = ledger.all_rows()
+    expect is_conflict(post(eu, wrong_link), "withdrawn") and ledger.all_rows() == before
+    expect_lasting_gaps(eu, "")
+    expect post(eu, true_entry(12)).status() == 200
+  })
+}
+
+test "damage to a withdrawn entry's link, hash or number doesn't keep the true one out" {
+  cases: [(Sql, Str)] = [
+    ("prev_hash = ''", "11 verified, 12 verified"),
+    ("hash = ''", "11 verified, 12 withdrawn, 12 verified"),
+    ("seq = 9000", "11 verified, 12 verified, 9000 withdrawn"),
+  ]
+
+  (change, expected) = cases[each(0..cases.size)]
+  with_waiting([true_entry(12)], (boss, eu) => {
+    expect withdraw(boss, true_entry(12)).status() == 200
+    damage("update entry set {change} where seq = 12")
+    for seq in [11, 12] { expect post(eu, true_entry(seq)).int_at("head.seq") == seq }
+    expect_lasting_gaps(eu, "")
+    expect above_ten() == expected
   })
 }
 

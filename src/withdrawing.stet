@@ -1,4 +1,4 @@
-// Takes a waiting entry out of the running, and keeps it for the auditors.
+// Sets a waiting entry aside, and brings it back if that was a slip.
 part of ledger
 
 fn find(edit tx: Tx, seq: Size, hash: Str) -> Numbered? {
@@ -34,5 +34,16 @@ fn forget_received(edit tx: Tx, stored_hash: Str, rehashed: Str?) {
         where entry.status <> 'withdrawn' and entry.seq <= head.highest_seq
           and entry.seq > (select greatest(max(received.seq), head.seq) from {Received.rows()})
           and not exists (select 1 from {Received.rows()} where received.hash = entry.hash)))
+    """)
+}
+
+// Lets a withdrawn entry be judged after all. Its stored contents may have been damaged, so those
+// that were just posted replace them.
+fn reinstate(edit tx: Tx, new: Entry, hash: Str) {
+  tx.execute("""
+    update {Entries.rows()} set status = 'waiting', prev_hash = {new.prev_hash}, node = {new.node},
+      action = {new.action}, actor = {new.actor}, subject = {new.subject}, details = {new.details},
+      occurred_at = {new.occurred_at}
+    where seq = {new.seq} and hash = {hash}
     """)
 }
