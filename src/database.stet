@@ -199,5 +199,12 @@ pub Migrations is db.Schema {
     ),
     db_rules.on_update("judged_entry_is_final", "entry", "old.status in ('waiting', 'withdrawn')"),
     db_rules.drop("settled_entry_is_final"),
+    // Withdrawals are numbered from 1, and an entry keeps its number even if it's verified later.
+    // That lets a download tell what the status was when it began.
+    db.step(
+      "add_last_withdrawal",
+      "alter table head add column last_withdrawal bigint not null default 0",
+    ),
+    db.step("add_withdrawal", "alter table entry add column withdrawal bigint not null default 0"),
   ]
 }

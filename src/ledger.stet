@@ -67,7 +67,7 @@ fn Listed.contents(self) -> Entry? {
 pub fn Listed.is_intact(self) -> Bool { @contents() is some(contents) and @hash == contents.hash() }
 
 // `indexed_time` is `occurred_at` just as it's stored, so that a condition on it can use its index.
-pub data Arrival is Row { id: Int, indexed_time: Moment, listed: Listed }
+pub data Arrival is Row { id: Int, indexed_time: Moment, withdrawal: Int, listed: Listed }
 
 const earliest_shown = Moment.from_seconds(-93_692_592_000)  // the start of 1000 BC
 const latest_shown = Moment.from_seconds(284_959_296_000)    // the start of the year 11000
@@ -80,40 +80,47 @@ fn readable() -> sql.Rows<Arrival> {
     select id, seq, status, prev_hash, node, action, actor, subject, details, hash,
       least(greatest(occurred_at, {earliest_shown}), {latest_shown}) as occurred_at,
       least(greatest(received_at, {earliest_shown}), {latest_shown}) as received_at,
-      occurred_at as indexed_time
+      occurred_at as indexed_time, withdrawal
     from {Entries.rows()}
     """
 }
 
-// A moment in the chain's history. Ids are given out under the head's lock, so they commit in
-// order.
-pub data Mark is Row { head_seq: Int, last_id: Int }
+// A moment in the chain's history. Ids and withdrawals are numbered under the head's lock, so they
+// commit in order.
+pub data Mark is Row { head_seq: Int, last_id: Int, last_withdrawal: Int }
 
 pub fn mark() -> Mark {
   row.required(db.one<Mark>("""
-    select seq as head_seq, coalesce((select max(id) from {Entries.rows()}), 0) as last_id
+    select seq as head_seq, coalesce((select max(id) from {Entries.rows()}), 0) as last_id,
+      last_withdrawal
     from {Heads.rows()}
     """))
 }
 
-// The entries as they were at `moment`, less any that have since been dropped. Those beyond the
-// first gap were waiting then, and the status of the rest was final.
+// The entries as they were at `moment`, less any that have since been dropped. Unless they were
+// withdrawn, those beyond the first gap were waiting then, and the status of the rest was final.
 pub fn entries_at(moment: Mark, wanted: Status?) -> sql.Rows<Arrival> {
+  was_withdrawn: sql.Fragment<Arrival> = """
+    withdrawal <= {moment.last_withdrawal}
+      and (status = 'withdrawn' or (withdrawal > 0 and seq > {moment.head_seq}))
+    """
+
   // This tests the stored columns, since Postgres takes a test of the `case` to match almost
   // nothing, and would then find and sort every match for each page.
   reached = moment.head_seq + 1
+  others = readable().where("not ({was_withdrawn})")
   rows = match wanted {
     none => readable()
-    some(:waiting) =>
-      readable().where("status = 'waiting' or (seq > {reached} and status <> 'withdrawn')")
-    some(:withdrawn) => readable().where("status = 'withdrawn'")
-    some(settled) => readable().where("status = {settled} and seq <= {reached}")
+    some(:withdrawn) => readable().where("{was_withdrawn}")
+    some(:waiting) => others.where("status = 'waiting' or seq > {reached}")
+    some(settled) => others.where("status = {settled} and seq <= {reached}")
   }
 
   """
     select id, seq, occurred_at, node, action, actor, subject, details, prev_hash, hash, received_at,
-      indexed_time,
-      case when seq > {reached} and status <> 'withdrawn' then 'waiting' else status end as status
+      indexed_time, withdrawal,
+      case when {was_withdrawn} then 'withdrawn' when seq > {reached} then 'waiting' else status end
+        as status
     from {rows} as stored where id <= {moment.last_id}
     """
 }

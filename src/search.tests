@@ -186,6 +186,36 @@ test "a download's later pages show the moment at which it began" {
   })
 }
 
+// Before the download begins, 2 is withdrawn and brought back, and 3, 4 and 7 are withdrawn.
+test "a download's later pages ignore entries being withdrawn and brought back meanwhile" {
+  cases: [(Status?, Str)] = [
+    (none, "1 verified, 2 verified, 3 withdrawn, 4 withdrawn, 5 waiting, 6 waiting, 7 withdrawn"),
+    (:verified, "1 verified, 2 verified"),
+    (:rejected, ""),
+    (:waiting, "5 waiting, 6 waiting"),
+    (:withdrawn, "3 withdrawn, 4 withdrawn, 7 withdrawn"),
+  ]
+
+  (status, expected) = cases[each(0..cases.size)]
+  with_server(() => {
+    (boss, eu, entries) = (scenes.admin(), new_node("eu"), honest_chain(7))
+    for sent in entries[1..] { expect post(eu, sent).status() == 202 }
+    for seq in [2, 3, 4, 7] {
+      expect scenes.withdraw(boss, entries[seq - 1]).status() == 200
+    }
+
+    for sent in entries[..2] { expect post(eu, sent).status() == 200 }
+
+    with db.Pool = db.new_pool(), db.Db = test_db.of_scene() {
+      query = Search { status }.query()
+      for sent in entries[4..6] { expect scenes.withdraw(boss, sent).status() == 200 }
+      for sent in entries[2..5] { expect post(eu, sent).status() == 200 }
+      shown = read_page(query, db.PageRequest { limit: 10 }).items
+      expect shown.map(listed => "{listed.seq} {listed.status}").join(", ") == expected
+    }
+  })
+}
+
 // A scene measures CPU time in steps, so this doesn't depend on the machine.
 test "a long run of the largest entries is verified, listed and downloaded, whatever they hold" {
   set_time_limit(5m)

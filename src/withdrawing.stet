@@ -17,7 +17,12 @@ pub fn withdraw(edit tx: Tx, seq: Size, hash: Str) -> Status? {
 }
 
 fn mark_withdrawn(edit tx: Tx, id: Int) {
-  tx.execute("update {Entries.rows()} set status = 'withdrawn' where id = {id}")
+  tx.execute("update {Heads.rows()} set last_withdrawal = last_withdrawal + 1")
+  tx.execute("""
+    update {Entries.rows()}
+    set status = 'withdrawn', withdrawal = (select last_withdrawal from {Heads.rows()})
+    where id = {id}
+    """)
 }
 
 // Lowers the highest number to what it would be if the entry had never come. If it's damaged,

@@ -13,7 +13,8 @@ MOST_PASSES = 10  # for a download and the same search in pages, together
 
 
 def sample():
-    """Yields the entries of 2025 and 2026. Every seventh in the chain has a rival, and a gap follows the head."""
+    """Yields the entries of 2025 and 2026. Every seventh in the chain has a rejected rival, every fifth
+    of all has a withdrawn one, and a gap follows the head."""
     for seq in range(1, SIZE + 1):
         entry = {
             "seq": seq,
@@ -22,15 +23,18 @@ def sample():
             "occurred_at": str(date(2025, 1, 1) + timedelta(730 * (seq - 1) // SIZE)) + "T12:00Z",
         }
         if seq != HEAD + 1:
-            yield {**entry, "status": "verified" if seq <= HEAD else "waiting"}
+            yield {**entry, "status": "verified" if seq <= HEAD else "waiting", "withdrawal": 0}
         if seq <= HEAD and seq % 7 == 0:
-            yield {**entry, "status": "rejected"}
+            yield {**entry, "status": "rejected", "withdrawal": 0}
+        if seq % 5 == 0:
+            yield {**entry, "status": "withdrawn", "withdrawal": seq // 5}
 
 
 def load(entries):
     """Searches don't check hashes, so this turns the rules off and makes none."""
     sql("alter table entry set (autovacuum_enabled = false), disable trigger user")
     sql(f"alter table head disable trigger user; update head set seq = {HEAD}, highest_seq = {SIZE}")
+    sql(f"update head set last_withdrawal = {SIZE // 5}")
     rows = "".join("\t".join(map(str, [*entry.values(), *[entry["status"]] * 5])) + "\n" for entry in entries)
     sql(f"copy entry ({', '.join(entries[0])}, actor, subject, details, prev_hash, hash) from stdin", rows=rows)
     sql("set default_statistics_target = 1000; analyze entry")  # so that it samples every row
@@ -52,7 +56,7 @@ def paged(client, query):
 
 
 choices = [
-    [{}, {"status": "verified"}, {"status": "waiting"}, {"status": "rejected"}],
+    [{}, {"status": "verified"}, {"status": "waiting"}, {"status": "rejected"}, {"status": "withdrawn"}],
     [{}, {"node": "eu"}, {"action": "deletion"}, {"node": "eu", "action": "push"}],
     [{}, {"from": "2026-01-01"}, {"to": "2025-12-31"}, {"from": "2026-01-01", "to": "2026-12-31"}],
 ]
