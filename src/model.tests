@@ -1,5 +1,5 @@
 // Compares the server with NOTES.md, written out as a plain list. Two nodes fork the chain, entries
-// are damaged and posted again, and the server is killed.
+// are damaged, withdrawn and posted again, and the server is killed.
 import keys
 import random
 import server/scenarios { kill, start }
@@ -21,9 +21,10 @@ type Step =
   | wrong_link(Ahead)
   | again(u8)
   | damage(u8, Fault)
+  | withdraw(u8)
   | restart
 
-type Status = waiting | verified | rejected
+type Status = waiting | verified | rejected | withdrawn
 
 data Held {
   seq: Int,
@@ -33,8 +34,13 @@ data Held {
   is_damaged: Bool = false,
 }
 
-// Both lists are in order of arrival.
-type Model { sent: List<Entry> = [], held: List<Held> = [] }
+// The lists are in order of arrival. `counted` has those that were received and not withdrawn.
+type Model {
+  sent: List<Entry> = [],
+  counted: List<Entry> = [],
+  held: List<Held> = [],
+  reinstated: Int = 0,
+}
 
 fn Model.head_seq(self) -> Size { @held.count(held => held.status is :verified) }
 
@@ -58,6 +64,13 @@ fn Model.fork(self, count: Ahead, sender: Node, earlier_sender: Node) -> Entry {
 fn Model.receive(edit self, new: Entry) -> Int {
   hash = new.hash()
   @sent.push(new)
+  if @held.find_where(held => held.hash == hash and held.status is :withdrawn) is some(at) {
+    if new.seq != @head_seq() + 1 or new.prev_hash != @head_hash() { return 409 }
+    @held[at] = Held { seq: new.seq, prev_hash: new.prev_hash, hash }
+    @reinstated += 1
+  }
+
+  @counted.push(new)
   @held.retain(held => not (held.hash == hash and held.status is :waiting and held.is_damaged))
   if not @held.any(held => held.hash == hash) {
     @held.push(Held { seq: new.seq, prev_hash: new.prev_hash, hash })
@@ -68,7 +81,22 @@ fn Model.receive(edit self, new: Entry) -> Int {
     :verified => 200
     :waiting => 202
     :rejected => 409
+    :withdrawn => panic("it was refused above")
   }
+}
+
+// Returns the status of the reply.
+fn Model.withdraw(edit self, mistaken: Entry) -> Int {
+  hash = mistaken.hash()
+  at = @held.find_where(held => held.hash == hash) else return 404
+  if @held[at].status is :verified | :rejected { return 409 }
+  @held[at].status = :withdrawn
+  @counted.retain(counted => counted != mistaken)
+  200
+}
+
+fn Model.recently_sent(self, choice: u8) -> Entry? {
+  if @sent.is_empty() { none } else { copy @sent.reversed()[Int(choice) % @sent.size] }
 }
 
 fn Model.settle(edit self) {
@@ -93,7 +121,7 @@ fn Model.settle(edit self) {
 
 fn Model.is_missing(self, seq: Int) -> Bool {
   seq > @head_seq()
-    and @sent.any(sent => sent.seq >= seq)
+    and @counted.any(counted => counted.seq >= seq)
     and not @held.any(held => held.seq == seq and held.status is :waiting)
 }
 
@@ -107,11 +135,11 @@ fn Model.gaps(self) -> Text {
   runs.join(", ")
 }
 
-// Damages one of the waiting entries, in both the model and the database.
+// Damages one of the waiting or withdrawn entries, in both the model and the database.
 fn Model.damage(edit self, choice: u8, fault: Fault) {
-  count = @held.count(held => held.status is :waiting)
-  if count == 0 { return }
-  hash = copy @held.filter(held => held.status is :waiting)[Int(choice) % count].hash
+  open = @held.filter(held => held.status is :waiting | :withdrawn and held.seq > @head_seq())
+  if open.is_empty() { return }
+  hash = copy open[Int(choice) % open.size].hash
   new_hash = if fault is :hash { "{hash}/{@sent.size}" } else { copy hash }
   damage(match fault {
     :actor => "update entry set actor = 'mallory' where hash = {hash}"
@@ -129,7 +157,7 @@ fn Model.damage(edit self, choice: u8, fault: Fault) {
 
 // Takes each step on both the server and the model, and returns the model.
 fn compare(steps: [Step]) -> Model {
-  (eu, us) = (new_node("eu"), new_node("us"))
+  (boss, eu, us) = (scenes.admin(), new_node("eu"), new_node("us"))
   var model = Model {}
   for step in steps {
     var new: Entry? = none
@@ -137,8 +165,9 @@ fn compare(steps: [Step]) -> Model {
       :next(sender) => new = model.fork(1, sender, sender)
       :ahead(count, sender, earlier_sender) => new = model.fork(count, sender, earlier_sender)
       :wrong_link(count) => new = Entry { ..model.fork(count, :eu, :eu), prev_hash: "f".repeat(64) }
-      :again(choice) => if not model.sent.is_empty() {
-        new = copy model.sent.reversed()[Int(choice) % model.sent.size]
+      :again(choice) => new = model.recently_sent(choice)
+      :withdraw(choice) => if model.recently_sent(choice) is some(mistaken) {
+        expect scenes.withdraw(boss, mistaken).status() == model.withdraw(mistaken)
       }
       :damage(choice, fault) => model.damage(choice, fault)
       :restart => {
@@ -163,7 +192,7 @@ fn compare(steps: [Step]) -> Model {
   model
 }
 
-test "the server matches the model, whatever is forked, damaged or posted again" (
+test "the server matches the model, whatever is forked, damaged, withdrawn or posted again" (
   steps: [Step; 12],
 ) {
   set_time_limit(5m)
@@ -191,5 +220,19 @@ test "the server matches the model over a long history" {
     model = compare(steps)
     expect model.head_seq() > 50
     expect model.held.any(held => held.status is :rejected and held.is_damaged)
+  })
+}
+
+test "the server matches the model over a long history with withdrawals" {
+  set_time_limit(5m)
+  var rng = random.new(each(1, 2))
+  steps = List.filled_by(300, _ => {
+    if rng.below(5) < 2 { Step.withdraw(u8(rng.below(3))) } else { random_step(edit rng) }
+  })
+
+  with_server(() => {
+    model = compare(steps)
+    expect model.reinstated > 0
+    expect model.held.any(held => held.status is :withdrawn and held.is_damaged)
   })
 }

@@ -268,6 +268,15 @@ test "a withdrawn entry leaves no gap though an earlier copy was dropped, but a 
   })
 }
 
+test "a withdrawn entry leaves no gap though a copy with a damaged hash or number is still stored" {
+  change = damages[each(1..damages.size)]
+  with_waiting([mistaken()], (boss, eu) => {
+    damage("update entry set {change} where seq = 12000")
+    expect post(eu, mistaken()).status() == 202 and withdraw(boss, mistaken()).status() == 200
+    expect_lasting_gaps(eu, "")
+  })
+}
+
 test "an entry that another program stored still counts" {
   with_waiting([mistaken()], (boss, eu) => {
     ledger.insert_waiting([true_entry(13)])

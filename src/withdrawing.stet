@@ -29,17 +29,27 @@ fn mark_withdrawn(edit tx: Tx, id: Int) {
 // either its stored hash or the one that its contents give is still the hash that it came with.
 fn forget_received(edit tx: Tx, stored_hash: Str, rehashed: Str?) {
   tx.execute("delete from {Received.rows()} where hash = {stored_hash} or hash = {rehashed}")
+  noted = row.required(tx.one<Int>("""
+    select greatest(seq, (select max(received.seq) from {Received.rows()})) from {Heads.rows()}
+    """))
 
-  // An entry that an older build or another program stored counts by the number that it has now.
-  tx.execute("""
-    update {Heads.rows()} set highest_seq = greatest(
-      seq,
-      (select max(received.seq) from {Received.rows()}),
-      (select max(entry.seq) from {Entries.rows()}
-        where entry.status <> 'withdrawn' and entry.seq <= head.highest_seq
-          and entry.seq > (select greatest(max(received.seq), head.seq) from {Received.rows()})
-          and not exists (select 1 from {Received.rows()} where received.hash = entry.hash)))
-    """)
+  highest = highest_intact_above(edit tx, noted) else noted
+  tx.execute("update {Heads.rows()} set highest_seq = {highest}")
+}
+
+// An older build, or another program, may have stored entries without noting their numbers.
+fn highest_intact_above(edit tx: Tx, floor: Int) -> Int? {
+  var seq = Int.max_value(), id = Int.max_value()
+  loop {
+    found = try tx.one<Numbered>("""
+      select * from {readable()} as stored
+      where status <> 'withdrawn' and seq > {floor} and (seq, id) < ({seq}, {id})
+      order by seq desc, id desc limit 1
+      """)
+
+    if found.listed.is_intact() { return found.listed.seq }
+    (seq, id) = (found.listed.seq, found.id)
+  }
 }
 
 // Lets a withdrawn entry be judged after all. Its stored contents may have been damaged, so those
