@@ -1,6 +1,8 @@
 // Withdrawals, as the admin, an auditor and a node see them.
 import keys
 import sql
+import tasks
+import server/db
 import server/scenarios { Reply, TestClient, anonymous, start }
 import server/test_db
 import ./database
@@ -9,7 +11,8 @@ import ./ledger
 import ./main
 import ./search
 import ./scenes {
-  admin, damage, gaps, honest_chain, new_auditor, new_node, post, try_sql, with_server, withdraw,
+  admin, damage, gaps, honest_chain, new_auditor, new_node, post, stored, try_sql, with_server,
+  withdraw,
 }
 
 with scenarios
@@ -29,7 +32,7 @@ fn with_waiting(waiting: [Entry], scene: fn(TestClient, TestClient)) {
 }
 
 // The entries after the first ten, as in "11 verified, 13 waiting".
-fn above_ten() -> Text { scenes.stored().split_text(", ").list()[10..].join(", ") }
+fn above_ten() -> Text { stored().split_text(", ").list()[10..].join(", ") }
 
 fn is_conflict(reply: Reply, code: Str) -> Bool {
   reply.status() == 409 and reply.text_at("code") == code
@@ -290,6 +293,87 @@ test "a withdrawal undoes damage that raised the highest number" {
     damage("update head set highest_seq = 9000")
     expect withdraw(boss, true_entry(13)).status() == 200
     expect_lasting_gaps(eu, "11-14")
+  })
+}
+
+// Each of these runs many times, so it starts with an empty chain.
+test "an entry that's withdrawn as its gap is filled is either withdrawn or verified" {
+  set_time_limit(5m)
+  with_server(() => {
+    (boss, eu, entries) = (admin(), new_node("eu"), honest_chain(3))
+    for sent in entries[1..] { _ = post(eu, sent) }
+    (withdrawal, filler) = simulate(
+      only: [],
+      () => tasks.all(() => withdraw(boss, entries[1]), () => post(eu, entries[0])),
+    )
+
+    if withdrawal.status() == 200 {
+      expect filler.int_at("head.seq") == 1 and gaps(eu) == "2-2"
+      expect stored() == "1 verified, 2 withdrawn, 3 waiting"
+    } else {
+      expect is_conflict(withdrawal, "verified") and filler.int_at("head.seq") == 3
+    }
+
+    expect post(eu, entries[1]).int_at("head.seq") == 3
+  })
+}
+
+test "withdrawals and posts at once leave just the gaps of the entries that wait" {
+  set_time_limit(5m)
+  with_server(() => {
+    (boss, eu) = (admin(), new_node("eu"))
+    for sent in [true_entry(7), mistaken()] { _ = post(eu, sent) }
+    statuses = simulate(only: [], () => tasks.map_index(5, n => match n {
+      0 | 1 => withdraw(boss, mistaken()).status()
+      2 => withdraw(boss, true_entry(7)).status()
+      3 => post(eu, true_entry(4)).status()
+      else => post(eu, mistaken()).status()
+    }))
+
+    expect statuses[..4] == [200, 200, 200, 202] and statuses[4] is 202 | 409
+    expect stored() == "4 waiting, 7 withdrawn, 12000 withdrawn" and gaps(eu) == "1-3"
+  })
+}
+
+test "whatever fails during a withdrawal, it's done whole or not at all, and a retry mends it" {
+  set_time_limit(5m)
+  with_server(() => {
+    (boss, eu) = (admin(), new_node("eu"))
+    _ = post(eu, mistaken())
+    before = ledger.all_rows()
+    reply = simulate(() => withdraw(boss, mistaken()))
+
+    start([])
+    if reply.end is :status(200) or ledger.all_rows() != before {
+      expect stored() == "12000 withdrawn" and gaps(eu) == ""
+    }
+
+    expect withdraw(boss, mistaken()).status() == 200 and gaps(eu) == ""
+  })
+}
+
+test "behind a long backlog, withdrawals get 503 within 30 s, change nothing and let reads go on" {
+  with_waiting([mistaken()], (boss, eu) => {
+    before = ledger.all_rows()
+    with db.Pool = db.new_pool(), db.Db = test_db.of_scene() {
+      _ = tasks.all(
+        () => db.bulk_transaction(tx => {
+          _ = tx.execute_and_count(db.unchecked("select 1 from head for update"))
+          _ = Timer.sleep(33s)
+        }),
+        () => {
+          scenarios.wait(1s)
+          patient = boss.with_timeout(1m)
+          expect tasks.map_index(20, _ => withdraw(patient, mistaken()).status()) == [503; 20]
+        },
+        () => {
+          scenarios.wait(2s)
+          expect gaps(eu.with_timeout(1s)) == "11-11999"
+        },
+      )
+    }
+
+    expect ledger.all_rows() == before and withdraw(boss, mistaken()).status() == 200
   })
 }
 

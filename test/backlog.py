@@ -1,5 +1,6 @@
 #!/usr/bin/env python3
-"""Fills a gap that has a long backlog behind it, and times each route. An argument sets its size."""
+"""Fills a gap that has a long backlog behind it, with an entry that was withdrawn by a slip, and times
+each route. An argument sets its size."""
 
 import contextlib
 import os
@@ -25,9 +26,9 @@ with running():
 
 # Posting them one by one would take too long, so all but the first are loaded directly.
 entries = (body for _, body in chain(SIZE, ["eu"]))
-first = next(entries)
+first, second = next(entries), next(entries)
 load = f"copy entry (node, {', '.join(first)}) from stdin"
-rows = "".join("\t".join(map(str, ["eu", *body.values()])) + "\n" for body in entries)
+rows = "".join("\t".join(map(str, ["eu", *body.values()])) + "\n" for body in [second, *entries])
 subprocess.run(["psql", "-q", os.environ["DATABASE_URL"], "-c", load], input=rows.encode(), check=True)
 
 with timed("recovering with the backlog waiting"), running():
@@ -36,8 +37,17 @@ with timed("recovering with the backlog waiting"), running():
 with running():
     with timed("listing gaps"):
         assert eu.call("GET", "/gaps")["items"] == [{"first": 1, "last": 1}]
+    mistaken = {**first, "seq": 2**53 - 1, "hash": None}
+    for name, body in [("a mistaken entry", mistaken), ("the backlog's first", second)]:
+        pair = {"seq": body["seq"], "hash": eu.call("POST", "/entries", body)["hash"]}
+        with timed(f"withdrawing {name}"):
+            assert admin.call("POST", "/entries/withdraw", pair) == {**pair, "status": "withdrawn"}
+    with timed("finding what's withdrawn"):
+        assert [row["seq"] for row in admin.sheet("status=withdrawn")] == ["2", "'9007199254740991"]
+    assert eu.call("POST", "/entries", first)["head"]["seq"] == 1
+    assert eu.call("GET", "/gaps")["items"] == [{"first": 2, "last": 2}]
     with timed("filling the gap"):
-        assert eu.call("POST", "/entries", first)["head"]["seq"] == SIZE
+        assert eu.call("POST", "/entries", second)["head"]["seq"] == SIZE
     with timed("a page of everything"):
         assert admin.call("GET", "/entries")["items"][0]["seq"] == 1
     with timed("a search that finds nothing"):
@@ -47,3 +57,4 @@ with running():
 
 with timed("recovering with the backlog verified"), running():
     assert eu.call("GET", "/head")["seq"] == SIZE
+    assert eu.call("GET", "/gaps")["items"] == []

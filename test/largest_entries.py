@@ -1,5 +1,5 @@
 #!/usr/bin/env python3
-"""Sends more than a batch of the largest entries through posting, recovery, search, download and a check."""
+"""Sends more than a batch of the largest entries through posting, withdrawal, recovery, search, download and a check."""
 
 from service import FIRST_PORT, Client, add_node, chain, log_in, running
 
@@ -13,9 +13,11 @@ with running():
     eu = Client(FIRST_PORT, add_node(admin, "eu"))
     for body in bodies[1:]:
         assert eu.call("POST", "/entries", body)["status"] == "waiting"
+    admin.call("POST", "/entries/withdraw", {"seq": SIZE, "hash": bodies[-1]["hash"]})
 
 with running():
-    assert eu.call("POST", "/entries", bodies[0])["head"]["seq"] == SIZE
+    assert eu.call("POST", "/entries", bodies[0])["head"]["seq"] == SIZE - 1
+    assert eu.call("POST", "/entries", bodies[-1])["head"]["seq"] == SIZE
 
 with running():
     page = admin.call("GET", "/entries")["items"]
