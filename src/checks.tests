@@ -236,6 +236,17 @@ test "an earlier unbroken report's head is noted unasked" {
   })
 }
 
+test "a forged head that was once called unbroken still differs when the true entries are back" {
+  with_chain(5, (ann, eu, entries) => {
+    rewrite_from(3, entries[..5])
+    expect findings(run(ann)) == ""
+    for restored in entries[2..5] { ledger.rewrite(restored) }
+    damage("update head set hash = {entries[4].hash()}")
+    expect findings(run(ann, [head_at(entries, 5)])) == "differs 5"
+    expect post(eu, entries[5]).status() == 200 and findings(run(ann)) == "differs 5"
+  })
+}
+
 test "only the highest unbroken head is noted unasked, and all are listed by number and then hash" {
   with_chain(9, (ann, eu, entries) => {
     _ = run(ann)
