@@ -192,6 +192,21 @@ pub fn record(edit tx: Tx, new: Entry) -> Receipt {
       or (result.status is :withdrawn and insert never called)
   }
 
+  // Posting a withdrawn entry writes nothing unless it brings the entry back.
+  claim before insert(_, _, _) {
+    last status_of(seq: new.seq) returned status
+      and (status != some(Status.withdrawn) or reinstate(new: new) called)
+  }
+
+  claim before save_head(_, _, _) { insert called }
+  claim before note_received(_, _, _) { insert called }
+
+  // No withdrawal keeps an entry from being judged when it could follow the head.
+  claim if succeeds {
+    last lock_head returned locked
+      and (settle returned _ or new.seq != locked.seq + 1 or new.prev_hash != locked.hash)
+  }
+
   hash = new.hash()
   var current = lock_head(edit tx)
   match status_of(edit tx, new.seq, hash) {

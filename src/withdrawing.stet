@@ -7,6 +7,21 @@ fn find(edit tx: Tx, seq: Size, hash: Str) -> Numbered? {
 
 // Withdraws the entry if it's waiting. Returns the status that it then has, if it's stored at all.
 pub fn withdraw(edit tx: Tx, seq: Size, hash: Str) -> Status? {
+  // The entry is looked up under the lock, and is withdrawn just if it was waiting.
+  claim before find(_, _, _) { lock_head returned _ }
+  claim if succeeds {
+    last find(seq: seq, hash: hash) returned found and match found?.listed.status {
+      some(:waiting) => result == some(Status.withdrawn)
+        and mark_withdrawn returned _
+        and forget_received(stored_hash: hash) returned _
+      else => result == found?.listed.status
+        and mark_withdrawn never called
+        and forget_received never called
+    }
+  }
+
+  claim never uses db.Db.write except [mark_withdrawn, forget_received]
+
   _ = lock_head(edit tx)
   found = try find(edit tx, seq, hash)
   if found.listed.status is not :waiting { return found.listed.status }
