@@ -200,6 +200,7 @@ pub fn record(edit tx: Tx, new: Entry) -> Receipt {
 
   claim before save_head(_, _, _) { insert called }
   claim before note_received(_, _, _) { insert called }
+  claim before drop(_, _) { insert called or last status_of returned some(:waiting) }
 
   // No withdrawal keeps an entry from being judged when it could follow the head.
   claim if succeeds {
