@@ -3,12 +3,11 @@
 each route. An argument sets its size."""
 
 import contextlib
-import os
-import subprocess
+import itertools
 import sys
 import time
 
-from service import FIRST_PORT, Client, add_node, chain, log_in, running
+from service import FIRST_PORT, Client, add_node, chain, load_waiting, log_in, running
 
 SIZE = int(sys.argv[1]) if len(sys.argv) > 1 else 20_000
 
@@ -24,12 +23,9 @@ with running():
     admin = log_in()
     eu = Client(FIRST_PORT, add_node(admin, "eu"))
 
-# Posting them one by one would take too long, so all but the first are loaded directly.
 entries = (body for _, body in chain(SIZE, ["eu"]))
 first, second = next(entries), next(entries)
-load = f"copy entry (node, {', '.join(first)}) from stdin"
-rows = "".join("\t".join(map(str, ["eu", *body.values()])) + "\n" for body in [second, *entries])
-subprocess.run(["psql", "-q", os.environ["DATABASE_URL"], "-c", load], input=rows.encode(), check=True)
+load_waiting(itertools.chain([second], entries))
 
 with timed("recovering with the backlog waiting"), running():
     pass

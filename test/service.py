@@ -5,6 +5,7 @@ import csv
 import hashlib
 import http.client
 import io
+import itertools
 import json
 import os
 import subprocess
@@ -92,6 +93,13 @@ def chain(size, nodes, **texts):
 def sql(*statements, rows=""):
     psql = ["psql", "-qAt", "-v", "ON_ERROR_STOP=1", os.environ["DATABASE_URL"]]
     return subprocess.check_output([*psql, *(f"--command={each}" for each in statements)], input=rows, text=True)
+
+
+def load_waiting(bodies):
+    """Stores eu's entries directly, where posting them one by one would take too long."""
+    while batch := list(itertools.islice(bodies, 100_000)):
+        rows = "".join("\t".join(map(str, ["eu", *body.values()])) + "\n" for body in batch)
+        sql(f"copy entry (node, {', '.join(batch[0])}) from stdin", rows=rows)
 
 
 def rows_read():
