@@ -206,5 +206,43 @@ pub Migrations is db.Schema {
       "alter table head add column last_withdrawal bigint not null default 0",
     ),
     db.step("add_withdrawal", "alter table entry add column withdrawal bigint not null default 0"),
+    // A db_rule that reads `entry` has its commit gather every changed entry into one array, which
+    // can't hold three million. These triggers keep the same two rules a row at a time. They need
+    // no turn-taking, since they only look for a verified entry, and that never changes. Their
+    // plans are kept, so one that's made while the table is small mustn't be a scan.
+    db.step(
+      "check_links_by_row",
+      """
+        create function verified_entry_is_linked() returns trigger language plpgsql
+        set enable_seqscan = off as $$
+        begin
+          if (new.seq = 1 and new.prev_hash = repeat('0', 64)) or exists (
+            select 1 from entry
+            where status = 'verified' and seq = new.seq - 1 and hash = new.prev_hash)
+          then return null; end if;
+          raise 'a verified entry doesn''t hold the hash of the one before it';
+        end $$;
+        create constraint trigger verified_entry_is_linked after update on entry
+          initially deferred for each row when (new.status = 'verified')
+          execute function verified_entry_is_linked()
+        """,
+    ),
+    db.step(
+      "check_head_by_row",
+      """
+        create function head_is_verified() returns trigger language plpgsql
+        set enable_seqscan = off as $$
+        begin
+          if (new.seq = 0 and new.hash = repeat('0', 64)) or exists (
+            select 1 from entry where status = 'verified' and seq = new.seq and hash = new.hash)
+          then return null; end if;
+          raise 'the head isn''t a verified entry';
+        end $$;
+        create constraint trigger head_is_verified after update on head
+          initially deferred for each row execute function head_is_verified()
+        """,
+    ),
+    db_rules.drop("verified_entry_is_linked"),
+    db_rules.drop("head_is_verified"),
   ]
 }
