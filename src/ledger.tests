@@ -209,7 +209,7 @@ pub fn all_rows() -> List<List<Text?>> {
     """)
 }
 
-fn expect_refusal_to_start(reason: Str) {
+pub fn expect_refusal_to_start(reason: Str) {
   (before, since) = (all_rows(), checkpoint())
   start([])
   expect since.exit_codes() == [1] and since.was_logged(reason)

@@ -97,6 +97,25 @@ pub fn stored() -> Text {
   rows.map(row => row[0] else "null").join(", ")
 }
 
+pub fn true_entry(seq: Size) -> Entry { honest_chain(seq)[seq - 1] }
+
+// Starts with entries 1 to 10 verified and these waiting. The scene gets the admin and the node.
+pub fn with_waiting(waiting: [Entry], scene: fn(TestClient, TestClient)) {
+  with_server(() => {
+    (boss, eu) = (admin(), new_node("eu"))
+    for sent in honest_chain(10) { expect post(eu, sent).status() == 200 }
+    for sent in waiting { expect post(eu, sent).status() == 202 }
+    scene(boss, eu)
+  })
+}
+
+// The entries after the first ten, as in "11 verified, 13 waiting".
+pub fn above_ten() -> Text { stored().split_text(", ").list()[10..].join(", ") }
+
+pub fn is_conflict(reply: Reply, code: Str) -> Bool {
+  reply.status() == 409 and reply.text_at("code") == code
+}
+
 // The first page of gaps, as in "2-2, 4-6".
 pub fn gaps(client: TestClient) -> Text {
   page = client.get("/gaps")
@@ -126,16 +145,23 @@ pub fn damage(statement: Sql) {
   expect try_sql("alter table head enable trigger user")
 }
 
-// Lets later damage leave rows that the tables' own definitions would refuse.
-pub fn drop_constraints() {
-  expect try_sql("drop index one_verified_per_seq")
+// Lets later damage leave values that the columns' own definitions would refuse.
+pub fn allow_any_values() {
   expect try_sql("""
-    alter table entry drop constraint stored_once, drop constraint entry_seq_check,
-      drop constraint entry_action_check, drop constraint entry_node_fkey,
+    alter table entry drop constraint entry_seq_check, drop constraint entry_action_check,
+      drop constraint entry_node_fkey, alter seq drop not null,
       alter prev_hash drop not null, alter node drop not null, alter action drop not null,
       alter actor drop not null, alter subject drop not null, alter details drop not null,
-      alter occurred_at drop not null, alter hash drop not null
+      alter occurred_at drop not null, alter hash drop not null, alter received_at drop not null,
+      alter withdrawal drop not null
     """)
+}
+
+// Also lets it leave two rows where there may only be one.
+pub fn drop_constraints() {
+  allow_any_values()
+  expect try_sql("drop index one_verified_per_seq")
+  expect try_sql("alter table entry drop constraint stored_once")
 }
 
 // Ways to damage an entry that leave its number and both of its hashes alone.

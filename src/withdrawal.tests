@@ -3,7 +3,7 @@ import keys
 import sql
 import tasks
 import server/db
-import server/scenarios { Reply, TestClient, anonymous, start }
+import server/scenarios { TestClient, anonymous, start }
 import server/test_db
 import ./database
 import ./entry { Entry }
@@ -11,32 +11,14 @@ import ./ledger
 import ./main
 import ./search
 import ./scenes {
-  admin, damage, gaps, honest_chain, new_auditor, new_node, post, stored, try_sql, with_server,
-  withdraw,
+  above_ten, admin, damage, gaps, honest_chain, is_conflict, new_auditor, new_node, post, stored,
+  true_entry, with_server, with_waiting, withdraw,
 }
 
 with scenarios
 with Keys, keys.KeyChecks = scenes.fake_keys()
 
-fn true_entry(seq: Size) -> Entry { honest_chain(seq)[seq - 1] }
 fn mistaken() -> Entry { Entry { ..true_entry(11), seq: 12_000 } }
-
-// Starts with entries 1 to 10 verified and these waiting. The scene gets the admin and the node.
-fn with_waiting(waiting: [Entry], scene: fn(TestClient, TestClient)) {
-  with_server(() => {
-    (boss, eu) = (admin(), new_node("eu"))
-    for sent in honest_chain(10) { expect post(eu, sent).status() == 200 }
-    for sent in waiting { expect post(eu, sent).status() == 202 }
-    scene(boss, eu)
-  })
-}
-
-// The entries after the first ten, as in "11 verified, 13 waiting".
-fn above_ten() -> Text { stored().split_text(", ").list()[10..].join(", ") }
-
-fn is_conflict(reply: Reply, code: Str) -> Bool {
-  reply.status() == 409 and reply.text_at("code") == code
-}
 
 test "a withdrawn entry is still shown, and neither asking nor posting again changes anything" {
   with_waiting([mistaken()], (boss, eu) => {
@@ -123,11 +105,7 @@ test "a damaged entry can be withdrawn, is never dropped, and doesn't keep the t
   change = scenes.damaged_contents[each(0..scenes.damaged_contents.size)]
   with_waiting([true_entry(12)], (boss, eu) => {
     _ = new_node("us")
-    expect try_sql("""
-      alter table entry drop constraint entry_action_check, alter node drop not null,
-        alter action drop not null, alter actor drop not null, alter subject drop not null,
-        alter details drop not null, alter occurred_at drop not null
-      """)
+    scenes.allow_any_values()
     damage("update entry set {change} where seq = 12")
     expect withdraw(boss, true_entry(12)).status() == 200
     expect is_conflict(post(eu, true_entry(12)), "withdrawn")

@@ -1,0 +1,62 @@
+// Entries that are damaged with the database's rules off, as a node and an auditor see them.
+import keys
+import sql
+import server/scenarios { TestClient, checkpoint, kill, start }
+import ./ledger
+import ./scenes { above_ten, damage, gaps, post, true_entry, with_waiting }
+
+with scenarios
+with Keys, keys.KeyChecks = scenes.fake_keys()
+
+// Starts with entries 1 to 10 verified and these waiting, and then makes `change` to entry `seq`.
+fn with_damaged(waiting: [Size], seq: Size, change: Sql, scene: fn(TestClient, TestClient)) {
+  with_waiting(waiting.map(true_entry), (boss, eu) => {
+    scenes.allow_any_values()
+    damage("update entry set {change} where seq = {seq}")
+    scene(boss, eu)
+  })
+}
+
+test "a waiting entry with an unknown action doesn't stop the chain, and can be posted again" {
+  with_damaged([15], 15, "action = 'pusx'", (boss, eu) => {
+    next = post(eu, true_entry(11))
+    expect next.status() == 200 and next.int_at("head.seq") == 11
+    expect post(eu, true_entry(15)).status() == 202
+
+    page = boss.get("/entries")
+    expect page.int_at("items.size") == 12 and page.int_at("items.11.seq") == 15
+    expect page.text_at("items.11.status") == "waiting"
+      and page.json_at("items.11.intact") == "true"
+    start([])
+    expect gaps(eu) == "12-14"
+  })
+}
+
+const unreadable: [Sql] = ["action = 'pusx'", "actor = null", "details = null"]
+
+test "a waiting entry that can't be read is dropped, at startup or by a post" {
+  (change, is_restarted) = (unreadable[each(0..unreadable.size)], each(false, true))
+  with_damaged([12, 13], 12, change, (_, eu) => {
+    since = checkpoint()
+    if is_restarted {
+      start([])
+      expect since.was_logged("dropped entry 12")
+      expect gaps(eu) == "11-12" and above_ten() == "13 waiting"
+    }
+
+    expect post(eu, true_entry(11)).status() == 200 and since.was_logged("dropped entry 12")
+    filler = post(eu, true_entry(12))
+    expect filler.status() == 200 and filler.int_at("head.seq") == 13
+  })
+}
+
+test "a verified entry that can't be read is still shown, and startup says which it is" {
+  with_damaged([], 5, unreadable[each(0..unreadable.size)], (boss, _) => {
+    page = boss.get("/entries")
+    expect page.int_at("items.size") == 10 and page.int_at("items.4.seq") == 5
+    expect page.text_at("items.4.status") == "verified"
+      and page.json_at("items.4.intact") == "false"
+    kill()
+    ledger.expect_refusal_to_start("broken at verified entry 5, and 9 of the newest 10 are intact")
+  })
+}
