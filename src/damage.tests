@@ -2,6 +2,7 @@
 import keys
 import sql
 import server/scenarios { TestClient, checkpoint, kill, start }
+import server/test_db
 import ./ledger
 import ./scenes { above_ten, damage, gaps, post, true_entry, with_waiting }
 
@@ -58,5 +59,70 @@ test "a verified entry that can't be read is still shown, and startup says which
       and page.json_at("items.4.intact") == "false"
     kill()
     ledger.expect_refusal_to_start("broken at verified entry 5, and 9 of the newest 10 are intact")
+  })
+}
+
+// Gives each column a null, a plausible wrong value, and the extremes of its type.
+fn every_damage() -> List<(Literal, Sql)> {
+  numbers: [Sql] = ["null", "0", "13", "-9223372036854775808", "9223372036854775807"]
+  texts: [Sql] = ["null", "'pusx'", "repeat('é', 20000)"]
+  times: [Sql] = ["null", "'2027-01-02'", "'-infinity'", "'infinity'"]
+  columns: [(Literal, [Sql])] = [
+    ("seq", numbers),
+    ("prev_hash", texts),
+    ("node", texts),
+    ("action", texts),
+    ("actor", texts),
+    ("subject", texts),
+    ("details", texts),
+    ("occurred_at", times),
+    ("hash", texts),
+    ("received_at", times),
+    ("withdrawal", numbers),
+  ]
+
+  var changes = List<(Literal, Sql)>()
+  for (column, values) in columns {
+    for value in values { changes.push((column, "{Sql.name(column)} = {value}")) }
+  }
+
+  changes
+}
+
+fn any_damage() -> (Literal, Sql) { every_damage()[each(0..every_damage().size)] }
+
+test "damage is tried in each of an entry's columns, apart from its key and its status" {
+  scenes.with_server(() => {
+    for row in test_db.rows("""
+      select column_name::text from information_schema.columns
+      where table_name = 'entry' and column_name not in ('id', 'status')
+      """) {
+      expect every_damage().any(((column, _)) => row[0] == "{column}")
+    }
+  })
+}
+
+test "no damage to a waiting entry keeps the service from starting, or a true entry out" {
+  set_time_limit(5m)
+  (change, is_restarted) = (any_damage().1, each(false, true))
+  with_damaged([12, 13], 12, change, (boss, eu) => {
+    if is_restarted { start([]) }
+    for seq in [11, 12] { expect post(eu, true_entry(seq)).status() == 200 }
+    start([])
+    report = boss.post("/checks", "\{}")
+    expect report.text_at("verdict") == "unbroken" and report.int_at("gaps") == 0
+    expect report.text_at("head.hash") == true_entry(13).hash()
+  })
+}
+
+test "whatever the damage to a verified entry, startup changes nothing" {
+  set_time_limit(5m)
+  (column, change) = any_damage()
+  with_damaged([12], 5, change, (_, _) => {
+    kill()
+    (before, since) = (ledger.all_rows(), checkpoint())
+    start([])
+    is_hashed = column != "received_at" and column != "withdrawal"
+    expect since.exit_codes().has(1) == is_hashed and ledger.all_rows() == before
   })
 }
