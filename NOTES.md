@@ -9,7 +9,8 @@
 1. The head points at the highest entry whose whole chain back to the first is present and verified.
 2. Every entry in the chain, up to the head, holds the hash of its predecessor.
 3. An entry beyond a gap never moves the head until the gap is filled.
-4. Recovery never removes an entry at or below the head, and drops only entries that fail its check.
+4. Recovery never removes an entry at or below the head, however it's damaged, and drops only entries
+   that fail its check.
 5. Once an entry is verified, nothing changes or replaces it, and the head never moves back.
 6. A wrong entry never keeps the right one out, unless it was first to link to the chain.
 7. Only a node with a live key adds entries, and only under its own name. Only the admin and the
@@ -26,6 +27,8 @@
 13. A gap that only a withdrawn entry caused is gone, and stays gone after a restart.
 14. A withdrawal never keeps a true entry out of the chain for good. If it's posted again when it's
     next and links to the head, it's verified.
+15. Damage to a waiting entry's contents never keeps the service from starting, or a true entry out
+    of the chain.
 
 ## Other rules
 - There's one chain for all nodes. They agree among themselves who takes the next number.
@@ -50,9 +53,9 @@
 - A withdrawal takes its turn among the posts. Behind a backlog it gets 503 within 30 s.
 - An entry that was told `waiting` may be rejected or dropped later. A node should keep each entry
   until the head has passed it, and can post it again to learn its status.
-- A waiting entry is damaged if its contents no longer give its stored hash. It's dropped and logged
-  at startup, or sooner if a post comes across it. But if its number has been taken by then, it's
-  kept as rejected.
+- A waiting entry is damaged if its contents can't be read, or no longer give its stored hash. It's
+  dropped and logged at startup, or sooner if a post comes across it. But if its number has been
+  taken by then, it's kept as rejected.
 - Posting an entry again replaces a damaged copy that's waiting, and counts as a new arrival. It
   never changes a verified or rejected copy.
 - Startup rechecks every waiting entry, and the 1,000 verified entries that end at the head. It only

@@ -11,8 +11,8 @@ pub data Head is Json, Row { seq: Size, hash: Text }
 
 // What the rules need to know of a stored entry. Several may claim one `seq`, so each has an `id`,
 // which rises in order of arrival. It's intact if its contents still give the hash that it was
-// stored with.
-pub data Link { id: Int, seq: Size, prev_hash: Text, hash: Text, is_intact: Bool }
+// stored with. Damage may have given it any number.
+pub data Link { id: Int, seq: Int, prev_hash: Text, hash: Text, is_intact: Bool }
 
 // What becomes of some waiting entries. Those in none of the lists go on waiting.
 pub data Outcome {
@@ -23,7 +23,7 @@ pub data Outcome {
 }
 
 // Whether some entry between the head and this number has yet to be verified.
-pub fn Head.is_short_of(self, seq: Size) -> Bool { seq > @seq + 1 }
+pub fn Head.is_short_of(self, seq: Int) -> Bool { seq > @seq + 1 }
 
 pub fn Head.should_drop(self, waiting: Link) -> Bool {
   waiting.seq > @seq and not waiting.is_intact

@@ -38,7 +38,7 @@ test "a damaged entry at or below the head isn't dropped" {
 }
 
 fn break_in(links: [Link], oldest: Size = 1) -> Int? {
-  find_break(Head { seq: 3, hash: "h3" }, oldest, Map.of(links, link => (Int(link.seq), copy link)))
+  find_break(Head { seq: 3, hash: "h3" }, oldest, Map.of(links, link => (link.seq, copy link)))
 }
 
 expect break_in([honest(1), honest(2), honest(3)]) is none

@@ -128,13 +128,12 @@ fn check_chain(edit tx: Tx, head: Head, noted: [Head]) -> Conclusion {
   }
 
   var check = Audit(head, noted, most_findings)
-  ledger.each_verified(edit tx, listed => {
-    // An entry that lacks either hash isn't intact, and no true hash is empty.
+  ledger.each_verified(edit tx, link => {
     check.add(Seen {
-      seq: listed.seq,
-      prev_hash: listed.prev_hash else "",
-      hash: listed.hash else "",
-      is_intact: listed.is_intact(),
+      seq: link.seq,
+      prev_hash: link.prev_hash,
+      hash: link.hash,
+      is_intact: link.is_intact,
     })
   })
 

@@ -3,6 +3,7 @@ import keys
 import sql
 import server/scenarios { TestClient, checkpoint, kill, start }
 import server/test_db
+import ./entry { Entry }
 import ./ledger
 import ./scenes { above_ten, damage, gaps, post, true_entry, with_waiting }
 
@@ -48,6 +49,17 @@ test "a waiting entry that can't be read is dropped, at startup or by a post" {
     expect post(eu, true_entry(11)).status() == 200 and since.was_logged("dropped entry 12")
     filler = post(eu, true_entry(12))
     expect filler.status() == 200 and filler.int_at("head.seq") == 13
+  })
+}
+
+test "a waiting rival that can't be read is kept as rejected once its number is taken" {
+  change = unreadable[each(0..unreadable.size)]
+  with_waiting([true_entry(12), Entry { ..true_entry(12), subject: "rival" }], (_, eu) => {
+    scenes.allow_any_values()
+    damage("update entry set {change} where subject = 'rival'")
+    expect post(eu, true_entry(11)).int_at("head.seq") == 12
+    start([])
+    expect above_ten() == "11 verified, 12 verified, 12 rejected"
   })
 }
 

@@ -8,8 +8,9 @@ pub type Action = push | deletion | permission_change
 pub Action is Json
 pub Action is Row
 
-// The fields have no limits here, so that a damaged row can still be read and rechecked.
-pub data Entry is Json, Row {
+// The fields have no limits here, so that a damaged entry can still be rechecked. It isn't a Row,
+// since a query that read one would fail on a damaged row that doesn't fit.
+pub data Entry is Json {
   seq: Size,
   prev_hash: Text,
   node: Text,

@@ -152,8 +152,19 @@ pub fn count_waiting(edit tx: Tx) -> Int {
 
 data Numbered is Row { id: Int, listed: Listed }
 
+// An entry that lacks either hash isn't intact, and no true hash is empty.
+fn Numbered.link(self) -> Link {
+  Link {
+    id: @id,
+    seq: @listed.seq,
+    prev_hash: @listed.prev_hash else "",
+    hash: @listed.hash else "",
+    is_intact: @listed.is_intact(),
+  }
+}
+
 // Calls `visit` with every verified entry, in order of number and then of arrival.
-pub fn each_verified(edit tx: Tx, visit: fn(Listed)) {
+pub fn each_verified(edit tx: Tx, visit: fn(Link)) {
   // Just after a backlog is verified, Postgres's statistics may say that few entries are. It would
   // then find and sort all of them for each batch, instead of following the index.
   _ = tx.one<Text>("select set_config('enable_sort', 'off', true)")
@@ -165,7 +176,7 @@ pub fn each_verified(edit tx: Tx, visit: fn(Listed)) {
       order by seq, id limit {batch_size}
       """)
 
-    for found in batch { visit(found.listed) }
+    for found in batch { visit(found.link()) }
     last = batch.last() else break
     (seq, id) = (last.listed.seq, last.id)
   }
@@ -256,7 +267,7 @@ fn note_received(edit tx: Tx, seq: Size, hash: Str) {
 }
 
 fn waiting_copy(edit tx: Tx, seq: Size, hash: Str) -> Link? {
-  tx.one<Stored>("""
+  tx.one<Numbered>("""
     select * from {readable()} as stored where status = 'waiting' and seq = {seq} and hash = {hash}
     """)
     ?.link()
@@ -317,10 +328,10 @@ fn check_newest(edit tx: Tx, current: Head) {
     0
   }
 
-  stored = tx.all<Stored>(
+  stored = tx.all<Numbered>(
     "select * from {readable()} as stored where status = 'verified' and seq >= {oldest}"
   )
-  newest: Map<Int, Link> = Map.of(stored, found => (Int(found.entry.seq), found.link()))
+  newest: Map<Int, Link> = Map.of(stored, found => (found.listed.seq, found.link()))
   if chain.find_break(current, oldest, newest) is some(seq) {
     intact = maps.count(newest, link => link.is_intact)
     fail error.other(
@@ -334,16 +345,4 @@ fn save_head(edit tx: Tx, current: Head, received_seq: Int) {
     update {Heads.rows()} set seq = {current.seq}, hash = {current.hash},
       highest_seq = greatest(highest_seq, {received_seq}, {current.seq})
     """)
-}
-
-data Stored is Row { id: Int, entry: Entry, hash: Text }
-
-fn Stored.link(self) -> Link {
-  Link {
-    id: @id,
-    seq: @entry.seq,
-    prev_hash: @entry.prev_hash,
-    hash: @hash,
-    is_intact: @entry.hash() == @hash,
-  }
 }

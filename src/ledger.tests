@@ -11,12 +11,27 @@ with Keys, keys.KeyChecks = scenes.fake_keys()
 // Stores entries as if their posts had been cut off before they were judged.
 pub fn insert_waiting(entries: [Entry]) {
   with db.Pool = db.new_pool(), db.Db = test_db.of_scene() {
-    rows = entries.map(each_entry => Unjudged { entry: each_entry, hash: each_entry.hash() })
+    rows = entries.map(unjudged)
     _ = db.transaction(tx => tx.insert_all(Entries.rows(), rows))
   }
 }
 
-data Unjudged is Row { entry: Entry, hash: Text }
+data Unjudged is Row {
+  seq: Size,
+  prev_hash: Text,
+  node: Text,
+  action: Action,
+  actor: Text,
+  subject: Text,
+  details: Text,
+  occurred_at: Moment,
+  hash: Text,
+}
+
+fn unjudged(sent: Entry) -> Unjudged {
+  Entry { seq, prev_hash, node, action, actor, subject, details, occurred_at } = sent
+  Unjudged { seq, prev_hash, node, action, actor, subject, details, occurred_at, hash: sent.hash() }
+}
 
 test "recovery drops only the damaged entries, and lists them as gaps" {
   with_server(() => {

@@ -5,7 +5,7 @@ part of ledger
 pub const batch_size = 256
 
 // A place in the order in which entries are judged, which is by number and then by arrival.
-data Cursor { seq: Size, id: Int }
+data Cursor { seq: Int, id: Int }
 
 fn Cursor.is_before(self, link: Link) -> Bool { (@seq, @id) < (link.seq, link.id) }
 
@@ -14,7 +14,7 @@ fn read_batch(edit tx: Tx, cursor: Cursor) -> List<Link> {
     every link in result { cursor.is_before(link) }
   }
 
-  stored = tx.all<Stored>("""
+  stored = tx.all<Numbered>("""
     select * from {readable()} as stored
     where status = 'waiting' and (seq, id) > ({cursor.seq}, {cursor.id})
     order by seq, id limit {batch_size}
