@@ -26,7 +26,7 @@ fn run(client: TestClient, noted: [Head] = []) -> Reply {
   report
 }
 
-fn findings(report: Reply) -> Text {
+pub fn findings(report: Reply) -> Text {
   audit.describe(json.decode<List<Finding>>(report.json_at("findings")))
 }
 

@@ -3,8 +3,10 @@ import keys
 import sql
 import server/scenarios { TestClient, checkpoint, kill, start }
 import server/test_db
+import ./checks
 import ./entry { Entry }
 import ./ledger
+import ./search { shown }
 import ./scenes { above_ten, damage, gaps, post, true_entry, with_waiting }
 
 with scenarios
@@ -71,6 +73,29 @@ test "a verified entry that can't be read is still shown, and startup says which
       and page.json_at("items.4.intact") == "false"
     kill()
     ledger.expect_refusal_to_start("broken at verified entry 5, and 9 of the newest 10 are intact")
+  })
+}
+
+fn verified(numbers: [Int]) -> Text { numbers.map(seq => "{seq} verified").join(", ") }
+
+test "entries above a head that was set back are still shown as verified" {
+  with_waiting([], (boss, _) => {
+    damage("update head set seq = 5, hash = {true_entry(5).hash()}")
+    for query in ["", "status=verified"] {
+      expect shown(boss, query) == verified([1, 2, 3, 4, 5, 6, 7, 8, 9, 10])
+    }
+
+    expect shown(boss, "status=waiting") == ""
+    expect checks.findings(boss.post("/checks", "\{}"))
+      == "stray 6, stray 7, stray 8, stray 9, stray 10"
+  })
+}
+
+test "a verified entry whose number was raised is still shown as verified" {
+  with_damaged([], 5, "seq = 500", (boss, _) => {
+    expect shown(boss, "status=verified") == verified([1, 2, 3, 4, 6, 7, 8, 9, 10, 500])
+    expect boss.get("/entries?status=verified").json_at("items.9.intact") == "false"
+    expect search.sheet_rows(boss, "status=verified")[10].last() == "false"
   })
 }
 

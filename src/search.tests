@@ -112,6 +112,18 @@ test "a search downloads as a spreadsheet" {
   })
 }
 
+// Each entry's number and status, as in "1 verified, 3 waiting", on which the search and the
+// spreadsheet have to agree.
+pub fn shown(client: TestClient, query: Str) -> Text {
+  page = client.get("/entries?{query}")
+  listed = List.filled_by(page.int_at("items.size"), at => {
+    "{page.int_at("items.{at}.seq")} {page.text_at("items.{at}.status")}"
+  })
+
+  expect sheet_rows(client, query)[1..].map(cells => "{csv.unescape_formula(cells[0])} {cells[1]}") == listed
+  listed.join(", ")
+}
+
 // The column `intact`, which the search and the spreadsheet have to agree on.
 fn intact_column(client: TestClient) -> Text {
   (page, rows) = (client.get("/entries"), sheet_rows(client, ""))
