@@ -5,7 +5,7 @@ import server/scenarios { TestClient, checkpoint, kill, start }
 import server/test_db
 import ./checks
 import ./entry { Entry }
-import ./ledger
+import ./ledger { Status }
 import ./search { shown }
 import ./scenes { above_ten, damage, gaps, post, true_entry, with_waiting }
 
@@ -161,5 +161,59 @@ test "whatever the damage to a verified entry, startup changes nothing" {
     start([])
     is_hashed = column != "received_at" and column != "withdrawal"
     expect since.exit_codes().has(1) == is_hashed and ledger.all_rows() == before
+  })
+}
+
+// Leaves entries of every kind, each with a subject of its own. Entry 3 was withdrawn and brought
+// back.
+fn with_every_status(scene: fn(TestClient, TestClient)) {
+  scenes.with_server(() => {
+    (boss, eu) = (scenes.admin(), scenes.new_node("eu"))
+    for seq in [1, 3, 4, 5, 6, 7] { _ = post(eu, true_entry(seq)) }
+    for seq in [3, 4] { _ = scenes.withdraw(boss, true_entry(seq)) }
+    for seq in [2, 3] { _ = post(eu, true_entry(seq)) }
+    for seq in [3, 5] {
+      _ = post(eu, Entry { ..true_entry(seq), subject: "rival@{seq}" })
+    }
+
+    expect scenes.stored()
+      == "1 verified, 2 verified, 3 verified, 3 rejected, 4 withdrawn, 5 waiting, 5 waiting, 6 waiting, 7 waiting"
+    scene(boss, eu)
+  })
+}
+
+// Moves the head, or an entry of each kind, to where its status says that it can't be.
+const displacements: [Sql] = [
+  "update head set seq = 0, hash = repeat('0', 64)",
+  "update head set seq = 1, hash = (select hash from entry where seq = 1)",
+  "update head set seq = 9000, highest_seq = 9000",
+  "update entry set seq = 500 where seq = 2",
+  "update entry set seq = 500 where subject = 'left-pad@3'",
+  "update entry set seq = 500 where subject = 'rival@3'",
+  "update entry set seq = 500 where seq = 4",
+  "update entry set seq = 1 where seq = 4",
+  "update entry set seq = 1 where seq = 7",
+]
+
+// Those of these entries that a search for `wanted` should show.
+fn having(wanted: Status?, entries: Str) -> Text {
+  entries.split_text(", ").filter(found => found.ends_with(wanted?.name else "")).join(", ")
+}
+
+test "wherever the head or an entry is moved, a download shows the statuses that were stored as it began" {
+  set_time_limit(5m)
+  statement = displacements[each(0..displacements.size)]
+  wanted = if each(true, false) { some(each(Status.all)) } else { none }
+  with_every_status((boss, eu) => {
+    damage(statement)
+    expected = having(wanted, scenes.stored())
+    expect shown(boss, "status={wanted?.name else ""}") == expected
+
+    later = search.later_page(wanted, () => {
+      _ = scenes.withdraw(boss, true_entry(6))
+      for seq in [4, 6, 8] { _ = post(eu, true_entry(seq)) }
+    })
+
+    expect later == expected
   })
 }

@@ -173,6 +173,16 @@ test "an entry's text can't run as a formula, or break out of its cell" {
   })
 }
 
+// Begins a download, calls `meanwhile`, and returns what the download's next page would then show.
+pub fn later_page(status: Status?, meanwhile: fn()) -> Text {
+  with db.Pool = db.new_pool(), db.Db = test_db.of_scene() {
+    query = Search { status }.query()
+    meanwhile()
+    page = read_page(query, db.PageRequest { limit: 50 })
+    page.items.map(listed => "{listed.seq} {listed.status}").join(", ")
+  }
+}
+
 test "a download's later pages show the moment at which it began" {
   cases: [(Status?, Str)] = [
     (none, "1 verified, 2 rejected, 3 waiting, 3 waiting"),
@@ -189,12 +199,11 @@ test "a download's later pages show the moment at which it began" {
       _ = post(eu, Entry { ..copy entries[at], prev_hash: "f".repeat(64) })
     }
 
-    with db.Pool = db.new_pool(), db.Db = test_db.of_scene() {
-      query = Search { status }.query()
+    later = later_page(status, () => {
       for at in [1, 3] { expect post(eu, entries[at]).status() == 200 }
-      shown = read_page(query, db.PageRequest { limit: 10 }).items
-      expect shown.map(listed => "{listed.seq} {listed.status}").join(", ") == expected
-    }
+    })
+
+    expect later == expected
   })
 }
 
@@ -218,13 +227,12 @@ test "a download's later pages ignore entries being withdrawn and brought back m
 
     for sent in entries[..2] { expect post(eu, sent).status() == 200 }
 
-    with db.Pool = db.new_pool(), db.Db = test_db.of_scene() {
-      query = Search { status }.query()
+    later = later_page(status, () => {
       for sent in entries[4..6] { expect scenes.withdraw(boss, sent).status() == 200 }
       for sent in entries[2..5] { expect post(eu, sent).status() == 200 }
-      shown = read_page(query, db.PageRequest { limit: 10 }).items
-      expect shown.map(listed => "{listed.seq} {listed.status}").join(", ") == expected
-    }
+    })
+
+    expect later == expected
   })
 }
 
