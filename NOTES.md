@@ -29,6 +29,7 @@
     next and links to the head, it's verified.
 15. Damage to a waiting entry's contents never keeps the service from starting, or a true entry out
     of the chain.
+16. A search never fails over a damaged entry, and a spreadsheet shows one moment.
 
 ## Other rules
 - There's one chain for all nodes. They agree among themselves who takes the next number.
@@ -71,9 +72,11 @@
 - A search's dates are days of `occurred_at` in UTC, and include both ends. Results are in order of
   number and then of arrival, and include entries of every status unless `status` is given.
   A filter that's empty, or whose name is misspelled, is ignored.
-- A spreadsheet shows one moment. It has a ' before any cell that could run as a formula or be
-  changed as a number, and may have one inside a cell, as in `ann,'@team`. So check hashes against
-  `GET /entries`, which is exact.
+- A spreadsheet has a ' before any cell that could run as a formula or be changed as a number, and
+  may have one inside a cell, as in `ann,'@team`. So check hashes against `GET /entries`, which is
+  exact.
+- Searches show and filter an entry by its stored status, even if damage has left it verified or
+  rejected far above the head. Only if the head passes it during a download may that call it `waiting`.
 - A download that has begun may go on for up to 30 s after its auditor is removed.
 - Searches still show an entry that's damaged. If one of its times is before 1000 BC or after the
   year 11000, which only damage can cause, it's shown as that bound. A text that's null is left out.

@@ -14,7 +14,7 @@ import server/owned
 import server/sheets
 import server/verbs { Verbs }
 import ./entry { Action }
-import ./ledger { Listed, Status }
+import ./ledger { Listed, Mark, Status }
 
 pub fn add_routes(edit router: http.Router<Text>) {
   router.read("GET /entries", list_entries)
@@ -32,12 +32,12 @@ data Search is http.Query {
 
 // The entries with the right status and dates. A filter can't name the year 0, and an entry's time
 // can.
-fn Search.rows(self, moment: ledger.Mark) -> sql.Rows<ledger.Arrival> {
+fn Search.rows(self, then: Mark, now: Mark) -> sql.Rows<ledger.Arrival> {
   if @from is some(first) and @to is some(last) and last < first {
     fail error.bad_request("`to` is before `from`.")
   }
 
-  var rows = ledger.entries_at(moment, @status)
+  var rows = ledger.entries_at(then, now, @status)
   if @from is some(first) { rows = rows.where("indexed_time >= {first.start_of_day()}") }
   if @to is some(last) {
     rows = rows.where("indexed_time <= {last.start_of_day() + 24h - 1us}")
@@ -56,12 +56,11 @@ fn Search.filter(self) -> Filter {
   :all_of(tests)
 }
 
-// Searches the entries as they are now, in order of number and then of arrival.
-fn Search.query(self) -> db_query.Query {
-  now = ledger.mark()
+// Searches the entries as they were at `then`, in order of number and then of arrival.
+fn Search.query(self, then: Mark, now: Mark) -> db_query.Query {
   db_query.build("entries", @filter(), [filters.Sort { path: ["seq"] }], _ => {
     db_query.table(
-      @rows(now),
+      @rows(then, now),
       fields: [
         column("id", :int),
         column("seq", :int),
@@ -81,12 +80,16 @@ fn Search.query(self) -> db_query.Query {
   })
 }
 
-// Postgres would otherwise reuse a plan that was made without the search's values. That takes any
-// two dates to match few entries, and so finds and sorts all of them for each page.
-fn read_page(query: db_query.Query, wanted: db.PageRequest) -> Page<Listed> {
+// Reads a page of the entries as they were at `began`, or else as they are now. Returns it with the
+// moment that it shows.
+fn read_page(search: Search, began: Mark?, wanted: db.PageRequest) -> (Page<Listed>, Mark) {
   db.snapshot(tx => {
+    // Postgres would otherwise reuse a plan that was made without the search's values. That takes
+    // any two dates to match few entries, and so finds and sorts all of them for each page.
     _ = tx.one<Text>("select set_config('plan_cache_mode', 'force_custom_plan', true)")
-    query.page_in<Listed>(edit tx, wanted)
+    now = ledger.mark(edit tx)
+    then = began else now
+    (search.query(then, now).page_in<Listed>(edit tx, wanted), then)
   })
 }
 
@@ -98,21 +101,22 @@ fn recheck(take listed: Listed) -> Rechecked {
 }
 
 fn list_entries(_: SignedIn<Text>, search: Search, paging: owned.Wanted<200>) -> Page<Rechecked> {
-  page = read_page(search.query(), paging.page())
+  (page, _) = read_page(search, none, paging.page())
   Page { items: page.items.map(recheck), next: page.next }
 }
 
 // Each page is a query of its own, so a slow download doesn't hold a connection to the database.
 // They all show the same moment, or a sheet could have a verified entry and not the one before it.
 fn download_entries(_: SignedIn<Text>, edit out: http.Stream, search: Search) {
-  query = tasks.limit_waits(query_limit, () => search.query())
   out.send_with(http.bytes(200, sheets.content_type, []).as_attachment("entries.csv"), to => {
     var sheet = csv.Writer.for_people(','), wanted = db.PageRequest { limit: 500 }
+    var began: Mark? = none
     to.add("\u{feff}")  // Without this mark, Excel garbles letters that aren't ASCII.
     sheet.write_header<Rechecked>()
     to.add(sheet.take_text())
     loop {
-      page = tasks.limit_waits(query_limit, () => read_page(query, wanted))
+      (page, moment) = tasks.limit_waits(query_limit, () => read_page(search, began, wanted))
+      began = moment
       for listed in take page.items {
         sheet.write_record(recheck(listed)) catch _ {
           panic("the header has a column for each field")

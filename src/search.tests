@@ -108,7 +108,9 @@ test "a search downloads as a spreadsheet" {
     listed = ann.get("/entries?action=deletion")
     [header, cells] = sheet_rows(ann, "action=deletion") else panic("one entry matches")
     for at, name in header { expect cells[at] == listed.text_at("items.0.{name}") }
-    expect ann.get("/entries.csv?from=2027-01-02&to=2027-01-01").status() == 400
+    for query in ["from=2027-01-02&to=2027-01-01", "node=%00"] {
+      expect ann.get("/entries.csv?{query}").status() == 400
+    }
   })
 }
 
@@ -120,7 +122,8 @@ pub fn shown(client: TestClient, query: Str) -> Text {
     "{page.int_at("items.{at}.seq")} {page.text_at("items.{at}.status")}"
   })
 
-  expect sheet_rows(client, query)[1..].map(cells => "{csv.unescape_formula(cells[0])} {cells[1]}") == listed
+  expect sheet_rows(client, query)[1..].map(cells => "{csv.unescape_formula(cells[0])} {cells[1]}")
+    == listed
   listed.join(", ")
 }
 
@@ -176,9 +179,10 @@ test "an entry's text can't run as a formula, or break out of its cell" {
 // Begins a download, calls `meanwhile`, and returns what the download's next page would then show.
 pub fn later_page(status: Status?, meanwhile: fn()) -> Text {
   with db.Pool = db.new_pool(), db.Db = test_db.of_scene() {
-    query = Search { status }.query()
+    (search, wanted) = (Search { status }, db.PageRequest { limit: 50 })
+    (_, began) = read_page(search, none, wanted)
     meanwhile()
-    page = read_page(query, db.PageRequest { limit: 50 })
+    (page, _) = read_page(search, began, wanted)
     page.items.map(listed => "{listed.seq} {listed.status}").join(", ")
   }
 }
