@@ -99,6 +99,30 @@ test "a verified entry whose number was raised is still shown as verified" {
   })
 }
 
+test "searches show every entry though one has an unknown status, and a check and startup notice it" {
+  with_damaged([12, 13], 5, "status = 'verifiec'", (boss, _) => {
+    for query in ["", "node=eu"] {
+      expect boss.get("/entries?{query}").int_at("items.size") == 12
+      expect search.sheet_rows(boss, query).size == 1 + 12
+    }
+
+    expect boss.post("/checks", "\{}").text_at("verdict") == "broken"
+    kill()
+    ledger.expect_refusal_to_start("the head is at 10, but 9 entries are verified")
+  })
+}
+
+test "a true entry is verified though its waiting copy has an unknown status" {
+  is_restarted = each(false, true)
+  with_damaged([12, 13], 12, "status = 'waitinf'", (boss, eu) => {
+    if is_restarted { start([]) }
+    for seq in [11, 12] { expect post(eu, true_entry(seq)).status() == 200 }
+    expect scenes.head_seq(eu) == 13
+      and boss.post("/checks", "\{}").text_at("verdict") == "unbroken"
+    expect shown(boss, "status=verified") == verified(List.filled_by(13, at => at + 1))
+  })
+}
+
 // Gives each column a null, a plausible wrong value, and the extremes of its type.
 fn every_damage() -> List<(Literal, Sql)> {
   numbers: [Sql] = ["null", "0", "13", "-9223372036854775808", "9223372036854775807"]

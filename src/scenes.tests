@@ -149,7 +149,8 @@ pub fn damage(statement: Sql) {
 pub fn allow_any_values() {
   expect try_sql("""
     alter table entry drop constraint entry_seq_check, drop constraint entry_action_check,
-      drop constraint entry_node_fkey, alter seq drop not null,
+      drop constraint entry_status_check, drop constraint entry_node_fkey,
+      alter seq drop not null, alter status drop not null,
       alter prev_hash drop not null, alter node drop not null, alter action drop not null,
       alter actor drop not null, alter subject drop not null, alter details drop not null,
       alter occurred_at drop not null, alter hash drop not null, alter received_at drop not null,
