@@ -1,4 +1,5 @@
 // Entries that are damaged with the database's rules off, as a node and an auditor see them.
+import json
 import keys
 import sql
 import server/scenarios { TestClient, checkpoint, kill, start }
@@ -139,6 +140,7 @@ fn every_damage() -> List<(Literal, Sql)> {
     ("occurred_at", times),
     ("hash", texts),
     ("received_at", times),
+    ("status", ["null", "'waitinf'", "''"]),
     ("withdrawal", numbers),
   ]
 
@@ -152,11 +154,11 @@ fn every_damage() -> List<(Literal, Sql)> {
 
 fn any_damage() -> (Literal, Sql) { every_damage()[each(0..every_damage().size)] }
 
-test "damage is tried in each of an entry's columns, apart from its key and its status" {
+test "damage is tried in each of an entry's columns, apart from its key" {
   scenes.with_server(() => {
     for row in test_db.rows("""
       select column_name::text from information_schema.columns
-      where table_name = 'entry' and column_name not in ('id', 'status')
+      where table_name = 'entry' and column_name <> 'id'
       """) {
       expect every_damage().any(((column, _)) => row[0] == "{column}")
     }
@@ -239,5 +241,31 @@ test "wherever the head or an entry is moved, a download shows the statuses that
     })
 
     expect later == expected
+  })
+}
+
+// The hash of each entry that a search gives, however many pages that takes.
+fn hashes_found(client: TestClient, query: Str) -> List<Text> {
+  var hashes = List<Text>(), path = "/entries?{query}"
+  loop {
+    page = json.parse(client.get(path).body)
+    for item in page.at("items").items() { hashes.push(item.at("hash").opt_text() else "") }
+    path = "/entries?{query}&after={page.at("next").opt_text() else return hashes}"
+  }
+}
+
+test "whatever the damage, searches and spreadsheets show each entry once, and under one status" {
+  set_time_limit(5m)
+  change = any_damage().1
+  with_every_status((boss, _) => {
+    scenes.allow_any_values()
+    damage("update entry set {change} where (seq in (2, 4, 6) or subject = 'rival@3')")
+    hashes = test_db.rows("select hash from entry").map(row => copy row[0] else "").sorted()
+    expect hashes_found(boss, "limit=2").sorted() == hashes
+
+    everything = shown(boss, "")
+    for status in Status.all {
+      expect shown(boss, "status={status}") == having(status, everything)
+    }
   })
 }
