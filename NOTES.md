@@ -80,6 +80,7 @@
 - A download that has begun may go on for up to 30 s after its auditor is removed.
 - Searches still show an entry that's damaged. If one of its times is before 1000 BC or after the
   year 11000, which only damage can cause, it's shown as that bound. A text that's null is left out.
+  A number that's null is shown as 0, after all the others.
 - An entry is `intact` if its contents give its stored hash as it's read, whatever its status and
   whether or not a check has run. That says nothing of its link.
 - A check sees one moment, which is its `checked_at`. It doesn't hold up posts or wait for a backlog,

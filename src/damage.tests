@@ -8,7 +8,7 @@ import ./checks
 import ./entry { Entry }
 import ./ledger { Status }
 import ./search { shown }
-import ./scenes { above_ten, damage, gaps, post, true_entry, with_waiting }
+import ./scenes { above_ten, damage, gaps, is_conflict, post, true_entry, try_sql, with_waiting }
 
 with scenarios
 with Keys, keys.KeyChecks = scenes.fake_keys()
@@ -124,6 +124,67 @@ test "a true entry is verified though its waiting copy has an unknown status" {
   })
 }
 
+fn with_unknown(waiting: [Size], seq: Size, scene: fn(TestClient, TestClient)) {
+  with_damaged(
+    waiting,
+    seq,
+    if each(true, false) { "status = 'waitinf'" } else { "status = null" },
+    scene,
+  )
+}
+
+test "an unknown status is shown as `unknown`, and the entry can't be withdrawn or posted out of turn" {
+  seq = each(5, 10, 12)
+  with_unknown([12, 13], seq, (boss, eu) => {
+    expect shown(boss, "status=unknown") == "{seq} unknown"
+    expect boss.get("/entries?status=unknown").json_at("items.0.intact") == "true"
+    before = ledger.all_rows()
+    expect is_conflict(scenes.withdraw(boss, true_entry(seq)), "unknown")
+    expect is_conflict(post(eu, true_entry(seq)), "unknown")
+    changes: [Sql] = ["status = 'waiting'", "status = 'withdrawn'", "actor = 'bo'"]
+    for change in changes {
+      expect not try_sql("update entry set {change} where seq = {seq}")
+    }
+
+    expect not try_sql("delete from entry where seq = {seq}") and ledger.all_rows() == before
+  })
+}
+
+test "an entry with an unknown status isn't counted as waiting, judged or dropped" {
+  rival = Entry { ..true_entry(12), actor: "bo" }
+  with_unknown([12], 12, (boss, eu) => {
+    start([])
+    expect gaps(eu) == "11-12" and boss.post("/checks", "\{}").int_at("waiting") == 0
+    expect post(eu, true_entry(11)).int_at("head.seq") == 11
+    expect post(eu, rival).status() == 200 and is_conflict(post(eu, true_entry(12)), "unknown")
+    start([])
+    expect shown(boss, "").ends_with("11 verified, 12 unknown, 12 verified")
+  })
+}
+
+test "a withdrawn entry's gap stays gone if its status is damaged" {
+  with_waiting([true_entry(12), true_entry(15)], (boss, eu) => {
+    expect scenes.withdraw(boss, true_entry(15)).status() == 200
+    scenes.allow_any_values()
+    damage("update entry set status = 'withdrawm' where seq = 15")
+    start([])
+    expect gaps(eu) == "11-11"
+    expect scenes.withdraw(boss, true_entry(12)).status() == 200 and gaps(eu) == ""
+  })
+}
+
+test "a download goes on showing an unknown status if the entry is verified meanwhile" {
+  wanted = if each(true, false) { some(each(Status.all)) } else { none }
+  with_unknown([12, 13], 12, (_, eu) => {
+    later = search.later_page(wanted, () => {
+      for seq in [11, 12] { expect post(eu, true_entry(seq)).status() == 200 }
+    })
+
+    expect later
+      == having(wanted, "{verified([1, 2, 3, 4, 5, 6, 7, 8, 9, 10])}, 12 unknown, 13 waiting")
+  })
+}
+
 // Gives each column a null, a plausible wrong value, and the extremes of its type.
 fn every_damage() -> List<(Literal, Sql)> {
   numbers: [Sql] = ["null", "0", "13", "-9223372036854775808", "9223372036854775807"]
@@ -142,6 +203,7 @@ fn every_damage() -> List<(Literal, Sql)> {
     ("received_at", times),
     ("status", ["null", "'waitinf'", "''"]),
     ("withdrawal", numbers),
+    ("prior_status", ["null", "'waitinf'"]),
   ]
 
   var changes = List<(Literal, Sql)>()
@@ -185,8 +247,8 @@ test "whatever the damage to a verified entry, startup changes nothing" {
     kill()
     (before, since) = (ledger.all_rows(), checkpoint())
     start([])
-    is_hashed = column != "received_at" and column != "withdrawal"
-    expect since.exit_codes().has(1) == is_hashed and ledger.all_rows() == before
+    is_harmless = column is "received_at" | "withdrawal" | "prior_status"
+    expect since.exit_codes().has(1) != is_harmless and ledger.all_rows() == before
   })
 }
 

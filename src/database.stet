@@ -244,5 +244,28 @@ pub Migrations is db.Schema {
     ),
     db_rules.drop("verified_entry_is_linked"),
     db_rules.drop("head_is_verified"),
+    // An entry whose status is damaged to an unknown one can be verified as a withdrawn one can,
+    // and can't be changed in any other way.
+    db.step(
+      "unknown_entry_can_only_join",
+      """
+        drop trigger if exists withdrawn_entry_can_only_join on entry;
+        create constraint trigger withdrawn_entry_can_only_join after update on entry
+          initially deferred for each row
+          when ((old.status in ('waiting', 'verified', 'rejected')) is not true)
+          execute function withdrawn_entry_can_only_join()
+        """,
+    ),
+    db_rules.on_update(
+      "verdict_is_final",
+      "entry",
+      "(old.status in ('verified', 'rejected')) is not true",
+    ),
+    db_rules.drop("judged_entry_is_final"),
+    // What an entry was before it was judged, for a download that began then.
+    db.step(
+      "add_prior_status",
+      "alter table entry add column prior_status text not null default 'waiting'",
+    ),
   ]
 }

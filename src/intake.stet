@@ -79,6 +79,10 @@ fn post_entry(caller: SignedIn<Text>, posted: Posted) -> Response {
       "The admin has withdrawn this entry. It's only taken if it's next, and links to the head.",
       code: "withdrawn",
     )
+    :unknown => fail error.conflict(
+      "This entry's stored status is damaged. It's only taken if it's next, and links to the head.",
+      code: "unknown",
+    )
   }
 }
 
@@ -112,6 +116,10 @@ fn withdraw_entry(_: Staff<Text>, named: Named) -> Withdrawn {
     :withdrawn => Withdrawn { seq: named.seq, hash: named.hash, status: :withdrawn }
     :verified => fail error.conflict("The entry is in the chain, for good.", code: "verified")
     :rejected => fail error.conflict("The entry was rejected, for good.", code: "rejected")
+    :unknown => fail error.conflict(
+      "The entry's status is damaged, so it may have been judged.",
+      code: "unknown",
+    )
     :waiting => panic("a waiting entry can always be withdrawn")
   }
 }

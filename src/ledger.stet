@@ -13,7 +13,8 @@ import server/tables
 import ./chain { Head, Link, Outcome }
 import ./entry { Action, Entry }
 
-pub type Status = waiting | verified | rejected | withdrawn
+// `unknown` is never written. It stands for whatever else damage has left in the column.
+pub type Status = waiting | verified | rejected | withdrawn | unknown
 pub Status is Json
 pub Status is Row
 
@@ -37,7 +38,7 @@ fn lock_head(edit tx: Tx) -> Head {
 
 // An entry as it's found. With the database's rules off, damage can leave any text in a column, or
 // none, and one such row mustn't hide the others.
-pub data Listed is csv.Csv, Json, Row {
+pub data Listed is csv.Csv, Json {
   seq: Int,
   status: Status,
   occurred_at: Moment,
@@ -49,6 +50,11 @@ pub data Listed is csv.Csv, Json, Row {
   prev_hash: Text?,
   hash: Text?,
   received_at: Moment,
+}
+
+pub Listed is Row {
+  seq as "shown_seq"
+  status as "shown_status"
 }
 
 fn Listed.contents(self) -> Entry? {
@@ -66,8 +72,17 @@ fn Listed.contents(self) -> Entry? {
 
 pub fn Listed.is_intact(self) -> Bool { @contents() is some(contents) and @hash == contents.hash() }
 
-// `indexed_time` is `occurred_at` just as it's stored, so that a condition on it can use its index.
-pub data Arrival is Row { id: Int, indexed_time: Moment, withdrawal: Int, listed: Listed }
+// Beside what's shown, this has some columns just as they're stored, so that a condition on one can
+// use its index. `indexed_time` is `occurred_at`.
+pub data Arrival is Row {
+  id: Int,
+  seq: Int,
+  status: Text,
+  indexed_time: Moment,
+  withdrawal: Int,
+  prior_status: Text,
+  listed: Listed,
+}
 
 const earliest_shown = Moment.from_seconds(-93_692_592_000)  // the start of 1000 BC
 const latest_shown = Moment.from_seconds(284_959_296_000)    // the start of the year 11000
@@ -80,7 +95,9 @@ fn readable() -> sql.Rows<Arrival> {
     select id, seq, status, prev_hash, node, action, actor, subject, details, hash,
       least(greatest(occurred_at, {earliest_shown}), {latest_shown}) as occurred_at,
       least(greatest(received_at, {earliest_shown}), {latest_shown}) as received_at,
-      occurred_at as indexed_time, withdrawal
+      coalesce(seq, 0) as shown_seq, occurred_at as indexed_time, withdrawal, prior_status,
+      case when status in ('waiting', 'verified', 'rejected', 'withdrawn') then status
+        else 'unknown' end as shown_status
     from {Entries.rows()}
     """
 }
@@ -114,29 +131,38 @@ pub fn entries_at(then: Mark, now: Mark, wanted: Status?) -> sql.Rows<Arrival> {
   }
 
   was_waiting: sql.Fragment<Arrival> = """
-    (status = 'waiting' or ({withdrawn_since}) or ({judged_since} and (withdrawal > 0) is not true))
+    (status = 'waiting' or ({withdrawn_since}) or ({judged_since} and prior_status = 'waiting'))
     """
   was_withdrawn: sql.Fragment<Arrival> = """
     ({withdrawn_since}) is not true
-      and (status = 'withdrawn' or ({judged_since} and withdrawal > 0))
+      and (status = 'withdrawn' or ({judged_since} and prior_status = 'withdrawn'))
+    """
+  was_unknown: sql.Fragment<Arrival> = """
+    (shown_status = 'unknown' or ({judged_since} and prior_status = 'unknown'))
     """
 
   // This tests the stored columns, since Postgres takes a test of the `case` to match almost
   // nothing, and would then find and sort every match for each page.
   rows = match wanted {
     none => readable()
-    some(:withdrawn) => readable().where("{was_withdrawn}")
     some(:waiting) => readable().where("{was_waiting}")
+    some(:withdrawn) => readable().where("{was_withdrawn}")
+    some(:unknown) => readable().where("{was_unknown}")
     some(settled) => readable().where("status = {settled} and ({judged_since}) is not true")
   }
 
   """
-    select id, seq, occurred_at, node, action, actor, subject, details, prev_hash, hash, received_at,
-      indexed_time, withdrawal,
-      case when {was_waiting} then 'waiting' when {was_withdrawn} then 'withdrawn' else status end
-        as status
+    select id, seq, shown_seq, status, occurred_at, node, action, actor, subject, details, prev_hash,
+      hash, received_at, indexed_time, withdrawal, prior_status,
+      case when {was_waiting} then 'waiting' when {was_withdrawn} then 'withdrawn'
+        when {was_unknown} then 'unknown' else shown_status end as shown_status
     from {rows} as stored where id <= {then.last_id}
     """
+}
+
+// The entries that count as received. One whose status is unknown may have been withdrawn.
+fn counted() -> sql.Rows<Arrival> {
+  readable().where("status in ('waiting', 'verified', 'rejected')")
 }
 
 pub data Gap is Json, Row { first: Int, last: Int }
@@ -199,7 +225,8 @@ pub fn each_verified(edit tx: Tx, visit: fn(Link)) {
 pub data Receipt is Json { seq: Int, hash: Text, status: Status, head: Head }
 
 // Stores an entry, unless it's stored intact already, and moves the head as far as it can then go.
-// One that's withdrawn is refused, unless it can join the chain at once.
+// One that's withdrawn, or whose status is unknown, is refused unless it can join the chain at
+// once.
 pub fn record(edit tx: Tx, new: Entry) -> Receipt {
   // Any other time would be read back changed, and the entry would be dropped as damaged.
   proved require earliest_shown < new.occurred_at < latest_shown
@@ -214,20 +241,20 @@ pub fn record(edit tx: Tx, new: Entry) -> Receipt {
 
   claim if succeeds {
     (last save_head(_, saved, _) returned _ and result.head == saved)
-      or (result.status is :withdrawn and insert never called)
+      or (result.status is :withdrawn | :unknown and insert never called)
   }
 
-  // Posting a withdrawn entry writes nothing unless it brings the entry back.
+  // Posting such an entry writes nothing unless it brings the entry back.
   claim before insert(_, _, _) {
     last status_of(seq: new.seq) returned status
-      and (status != some(Status.withdrawn) or reinstate(new: new) called)
+      and (status is not some(:withdrawn) | some(:unknown) or reinstate(new: new) called)
   }
 
   claim before save_head(_, _, _) { insert called }
   claim before note_received(_, _, _) { insert called }
   claim before drop(_, _) { insert called or last status_of returned some(:waiting) }
 
-  // No withdrawal keeps an entry from being judged when it could follow the head.
+  // No withdrawal or unknown status keeps an entry from being judged when it could follow the head.
   claim if succeeds {
     last lock_head returned locked
       and (settle returned _ or new.seq != locked.seq + 1 or new.prev_hash != locked.hash)
@@ -241,14 +268,14 @@ pub fn record(edit tx: Tx, new: Entry) -> Receipt {
         drop(edit tx, link)
       }
     }
-    some(:withdrawn) => {
+    some(:verified) | some(:rejected) | none => {}
+    some(set_aside) => {
       if new.seq != current.seq + 1 or new.prev_hash != current.hash {
-        return Receipt { seq: new.seq, hash, status: :withdrawn, head: current }
+        return Receipt { seq: new.seq, hash, status: set_aside, head: current }
       }
 
-      reinstate(edit tx, new, hash)
+      reinstate(edit tx, new, hash, set_aside)
     }
-    some(:verified) | some(:rejected) | none => {}
   }
 
   insert(edit tx, new, hash)
@@ -261,7 +288,9 @@ pub fn record(edit tx: Tx, new: Entry) -> Receipt {
 }
 
 fn status_of(edit tx: Tx, seq: Size, hash: Str) -> Status? {
-  tx.one<Status>("select status from {Entries.rows()} where seq = {seq} and hash = {hash}")
+  tx.one<Status>(
+    "select shown_status from {readable()} as stored where seq = {seq} and hash = {hash}"
+  )
 }
 
 fn insert(edit tx: Tx, new: Entry, hash: Str) {
@@ -308,9 +337,7 @@ pub fn recover(edit tx: Tx) -> Head {
   current = settle(edit tx, start, 1, :end)
 
   // This comes after the drops, so that a number which was itself damaged isn't listed as a gap.
-  highest = row.required(
-    tx.one<Int>("select coalesce(max(seq), 0) from {Entries.rows()} where status <> 'withdrawn'")
-  )
+  highest = row.required(tx.one<Int>("select coalesce(max(seq), 0) from {counted()} as stored"))
   save_head(edit tx, current, highest)
   current
 }

@@ -63,8 +63,9 @@ claim before ledger.forget_received(_, _, _) inside db.transaction {
   ledger.mark_withdrawn returned _
 }
 
-// A withdrawn entry only comes back if it can follow the head, and by its own node's live key.
-claim before ledger.reinstate(_, new, _) inside db.transaction {
+// An entry that's withdrawn or unknown only comes back if it can follow the head, and by its own
+// node's live key.
+claim before ledger.reinstate(_, new, _, _) inside db.transaction {
   last ledger.lock_head returned locked
     and new.seq == locked.seq + 1
     and new.prev_hash == locked.hash

@@ -154,7 +154,7 @@ pub fn allow_any_values() {
       alter prev_hash drop not null, alter node drop not null, alter action drop not null,
       alter actor drop not null, alter subject drop not null, alter details drop not null,
       alter occurred_at drop not null, alter hash drop not null, alter received_at drop not null,
-      alter withdrawal drop not null
+      alter withdrawal drop not null, alter prior_status drop not null
     """)
 }
 

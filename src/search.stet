@@ -64,7 +64,8 @@ fn Search.query(self, then: Mark, now: Mark) -> db_query.Query {
       fields: [
         column("id", :int),
         column("seq", :int),
-        column("status", :text),
+        column("shown_seq", :int),
+        column("shown_status", :text),
         column("occurred_at", :time),
         column("node", :text),
         column("action", :text),

@@ -57,8 +57,8 @@ fn highest_intact_above(edit tx: Tx, floor: Int) -> Int? {
   var seq = Int.max_value(), id = Int.max_value()
   loop {
     found = try tx.one<Numbered>("""
-      select * from {readable()} as stored
-      where status <> 'withdrawn' and seq > {floor} and (seq, id) < ({seq}, {id})
+      select * from {counted()} as stored
+      where seq > {floor} and (seq, id) < ({seq}, {id})
       order by seq desc, id desc limit 1
       """)
 
@@ -67,13 +67,13 @@ fn highest_intact_above(edit tx: Tx, floor: Int) -> Int? {
   }
 }
 
-// Lets a withdrawn entry be judged after all. Its stored contents may have been damaged, so those
-// that were just posted replace them.
-fn reinstate(edit tx: Tx, new: Entry, hash: Str) {
+// Lets an entry that's withdrawn or unknown be judged after all. Its stored contents may have been
+// damaged, so those that were just posted replace them.
+fn reinstate(edit tx: Tx, new: Entry, hash: Str, prior: Status) {
   tx.execute("""
     update {Entries.rows()} set status = 'waiting', prev_hash = {new.prev_hash}, node = {new.node},
       action = {new.action}, actor = {new.actor}, subject = {new.subject}, details = {new.details},
-      occurred_at = {new.occurred_at}
+      occurred_at = {new.occurred_at}, prior_status = {prior}
     where seq = {new.seq} and hash = {hash}
     """)
 }
