@@ -11,7 +11,7 @@ with scenarios
 with Keys, keys.KeyChecks = scenes.fake_keys()
 
 type Node = eu | us
-type Fault = actor | prev_hash | time | hash
+type Fault = actor | prev_hash | time | hash | action | details | status
 type Ahead = Int where 1 <= it <= 4
 
 // Numbers are counted from the head, so that the chain keeps growing.
@@ -24,7 +24,7 @@ type Step =
   | withdraw(u8)
   | restart
 
-type Status = waiting | verified | rejected | withdrawn
+type Status = waiting | verified | rejected | withdrawn | unknown
 
 data Held {
   seq: Int,
@@ -64,7 +64,8 @@ fn Model.fork(self, count: Ahead, sender: Node, earlier_sender: Node) -> Entry {
 fn Model.receive(edit self, new: Entry) -> Int {
   hash = new.hash()
   @sent.push(new)
-  if @held.find_where(held => held.hash == hash and held.status is :withdrawn) is some(at) {
+  if @held.find_where(held => held.hash == hash and held.status is :withdrawn | :unknown)
+      is some(at) {
     if new.seq != @head_seq() + 1 or new.prev_hash != @head_hash() { return 409 }
     @held[at] = Held { seq: new.seq, prev_hash: new.prev_hash, hash }
     @reinstated += 1
@@ -81,7 +82,7 @@ fn Model.receive(edit self, new: Entry) -> Int {
     :verified => 200
     :waiting => 202
     :rejected => 409
-    :withdrawn => panic("it was refused above")
+    :withdrawn | :unknown => panic("it was refused above")
   }
 }
 
@@ -89,7 +90,7 @@ fn Model.receive(edit self, new: Entry) -> Int {
 fn Model.withdraw(edit self, mistaken: Entry) -> Int {
   hash = mistaken.hash()
   at = @held.find_where(held => held.hash == hash) else return 404
-  if @held[at].status is :verified | :rejected { return 409 }
+  if @held[at].status is :verified | :rejected | :unknown { return 409 }
   @held[at].status = :withdrawn
   @counted.retain(counted => counted != mistaken)
   200
@@ -146,10 +147,16 @@ fn Model.damage(edit self, choice: u8, fault: Fault) {
     :prev_hash => "update entry set prev_hash = '' where hash = {hash}"
     :time => "update entry set occurred_at = 'infinity' where hash = {hash}"
     :hash => "update entry set hash = {new_hash} where hash = {hash}"
+    :action => "update entry set action = 'pusx' where hash = {hash}"
+    :details => "update entry set details = null where hash = {hash}"
+    :status => "update entry set status = 'unknown' where hash = {hash}"
   })
 
   for edit held in @held {
-    if held.hash == hash {
+    if held.hash != hash { continue }
+    if fault is :status {
+      held.status = :unknown
+    } else {
       held = Held { ..copy held, hash: new_hash, is_damaged: true }
     }
   }
@@ -158,6 +165,7 @@ fn Model.damage(edit self, choice: u8, fault: Fault) {
 // Takes each step on both the server and the model, and returns the model.
 fn compare(steps: [Step]) -> Model {
   (boss, eu, us) = (scenes.admin(), new_node("eu"), new_node("us"))
+  scenes.allow_any_values()
   var model = Model {}
   for step in steps {
     var new: Entry? = none
@@ -200,14 +208,14 @@ test "the server matches the model, whatever is forked, damaged, withdrawn or po
 }
 
 // Mostly posts beyond a gap, so that rivals and damage pile up before it closes.
-fn random_step(edit rng: random.Rng) -> Step {
+fn random_step(edit rng: random.Rng, faults: [Fault] = [:actor, :prev_hash, :time, :hash]) -> Step {
   (sender, earlier_sender) = (Node.all[rng.below(2)], Node.all[rng.below(2)])
   match rng.below(20) {
     0..=1 => :next(sender)
     2..=10 => :ahead(2 + rng.below(3), sender, earlier_sender)
     11 => :wrong_link(1 + rng.below(4))
     12..=14 => :again(u8(rng.below(6)))
-    15..=18 => :damage(u8(rng.below(256)), Fault.all[rng.below(4)])
+    15..=18 => :damage(u8(rng.below(256)), faults[rng.below(faults.size)])
     else => :restart
   }
 }
@@ -234,5 +242,22 @@ test "the server matches the model over a long history with withdrawals" {
     model = compare(steps)
     expect model.reinstated > 0
     expect model.held.any(held => held.status is :withdrawn and held.is_damaged)
+  })
+}
+
+test "the server matches the model over a long history with unreadable entries and statuses" {
+  set_time_limit(5m)
+  var rng = random.new(each(1, 2))
+  steps = List.filled_by(300, _ => {
+    if rng.below(10) == 0 {
+      Step.withdraw(u8(rng.below(3)))
+    } else {
+      random_step(edit rng, [:action, :details, :status])
+    }
+  })
+
+  with_server(() => {
+    model = compare(steps)
+    expect model.reinstated > 0 and model.held.any(held => held.status is :unknown)
   })
 }
