@@ -114,6 +114,46 @@ test "a search downloads as a spreadsheet" {
   })
 }
 
+const search_paths: [Str] = ["/entries", "/entries.csv"]
+
+test "a misspelled filter gets 400, which names it" {
+  cases: [(Str, Str)] = [
+    ("nod=us", "nod"),
+    ("actor=u7", "actor"),
+    ("Node=eu", "Node"),
+    ("node=eu&form=2027-01-01", "form"),
+  ]
+
+  scenes.with_waiting([], (boss, _) => {
+    for path in search_paths {
+      for (query, name) in cases {
+        refusal = boss.get("{path}?{query}")
+        expect refusal.status() == 400 and refusal.text_at("field") == name
+      }
+
+      expect anonymous().get("{path}?nod=us").status() == 401
+    }
+  })
+}
+
+test "the known parameters work, also when they're empty" {
+  scenes.with_waiting([], (boss, _) => {
+    for (query, size) in [
+      ("node=", 10),
+      ("node=&action=&status=&from=&to=&after=&", 10),
+      ("node=us", 0),
+      ("%6Eode=us", 0),
+    ] {
+      expect found(boss, query).size == size and sheet_rows(boss, query).size == 1 + size
+    }
+
+    next = boss.get("/entries?node=eu&limit=3").text_at("next")
+    expect found(boss, "node=eu&limit=3") == [1, 2, 3]
+    expect found(boss, "node=eu&limit=3&after={next}") == [4, 5, 6]
+    expect sheet_rows(boss, "node=eu&limit=3&after={next}").size == 1 + 10
+  })
+}
+
 // Each entry's number and status, as in "1 verified, 3 waiting", on which the search and the
 // spreadsheet have to agree.
 pub fn shown(client: TestClient, query: Str) -> Text {
