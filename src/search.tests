@@ -136,6 +136,41 @@ test "a misspelled filter gets 400, which names it" {
   })
 }
 
+const known_names: [Str] = ["node", "action", "status", "from", "to", "limit", "after"]
+
+test "any parameter but the seven is refused by name, whatever its value and whatever comes with it" (
+  drawn: Text,
+) {
+  set_time_limit(5m)
+  var names: List<Text> = [
+    drawn,
+    "seq",
+    "subject",
+    "hash",
+    "intact",
+    "",
+    "é\u{0}\n",
+    "n".repeat(300),
+  ]
+  for known in known_names {
+    names.append([known.upper_ascii(), copy known[1..], "{known}s", "{known} ", "{known}[]"])
+  }
+
+  with_server(() => {
+    boss = scenes.admin()
+    for name in names.filter(other => not known_names.has(other)) {
+      sent = name.percent_encode()
+      for query in ["{sent}=", "node=eu&{sent}=us&limit=3", "action=pull&{sent}=1&{sent}"] {
+        for path in search_paths {
+          refusal = boss.get("{path}?{query}")
+          expect refusal.status() == 400
+          expect (json.parse(refusal.body).at("field").opt_text() else "") == name
+        }
+      }
+    }
+  })
+}
+
 test "the known parameters work, also when they're empty" {
   scenes.with_waiting([], (boss, _) => {
     for (query, size) in [
