@@ -71,7 +71,8 @@
   admin gets 503, and the key stays live until they try again.
 - A search's dates are days of `occurred_at` in UTC, and include both ends. Results are in order of
   number and then of arrival, and include entries of every status unless `status` is given.
-  A filter that's empty, or whose name is misspelled, is ignored.
+  A filter that's empty is ignored, and so are a spreadsheet's `limit` and `after`. Of several unknown
+  parameters, the 400 names the first.
 - A spreadsheet has a ' before any cell that could run as a formula or be changed as a number, and
   may have one inside a cell, as in `ann,'@team`. So check hashes against `GET /entries`, which is
   exact.

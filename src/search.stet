@@ -7,6 +7,7 @@ import json { Json }
 import sql
 import tasks
 import time { Date }
+import url
 import server/db { Page }
 import server/db_query { column }
 import server/http { SignedIn }
@@ -28,6 +29,26 @@ data Search is http.Query {
   status: Status? = none,
   from: Date? = none,
   to: Date? = none,
+}
+
+const parameters: [Str] = ["node", "action", "status", "from", "to", "limit", "after"]
+
+// A query that has no other parameter. The library would ignore one, and a misspelled filter would
+// then give every entry.
+type KnownParameters {}
+
+KnownParameters is http.Input {
+  source = :query
+  fn read(request: http.Request, _name: Str) -> KnownParameters {
+    (_, query) = request.target().cut('?')
+    for sent in url.parse_query(query else "") {
+      if not parameters.has(sent.name) {
+        fail error.with_field(error.bad_request("a search has no such parameter"), sent.name)
+      }
+    }
+
+    KnownParameters {}
+  }
 }
 
 // The entries with the right status and dates. A filter can't name the year 0, and an entry's time
@@ -101,14 +122,24 @@ fn recheck(take listed: Listed) -> Rechecked {
   Rechecked { listed: Flat(listed), intact }
 }
 
-fn list_entries(_: SignedIn<Text>, search: Search, paging: owned.Wanted<200>) -> Page<Rechecked> {
+fn list_entries(
+  _: SignedIn<Text>,
+  _known: KnownParameters,
+  search: Search,
+  paging: owned.Wanted<200>,
+) -> Page<Rechecked> {
   (page, _) = read_page(search, none, paging.page())
   Page { items: page.items.map(recheck), next: page.next }
 }
 
 // Each page is a query of its own, so a slow download doesn't hold a connection to the database.
 // They all show the same moment, or a sheet could have a verified entry and not the one before it.
-fn download_entries(_: SignedIn<Text>, edit out: http.Stream, search: Search) {
+fn download_entries(
+  _: SignedIn<Text>,
+  edit out: http.Stream,
+  _known: KnownParameters,
+  search: Search,
+) {
   out.send_with(http.bytes(200, sheets.content_type, []).as_attachment("entries.csv"), to => {
     var sheet = csv.Writer.for_people(','), wanted = db.PageRequest { limit: 500 }
     var began: Mark? = none
