@@ -66,6 +66,29 @@ test "a waiting rival that can't be read is kept as rejected once its number is 
   })
 }
 
+// A failing disk changes a row and leaves the table's constraints as they were.
+test "an entry with an unknown action can be rejected or withdrawn though the constraint is in force" {
+  (rival, is_withdrawn) = (Entry { ..true_entry(12), subject: "rival" }, each(false, true))
+  with_waiting([true_entry(12), copy rival], (boss, eu) => {
+    damage("""
+      do $$
+      declare rule text := (
+        select pg_get_constraintdef(oid) from pg_constraint where conname = 'entry_action_check');
+      begin
+        alter table entry drop constraint entry_action_check;
+        update entry set action = 'pusx' where subject = 'rival';
+        execute 'alter table entry add constraint entry_action_check ' || rule || ' not valid';
+      end $$
+      """)
+
+    expect not try_sql("update entry set action = 'pusx' where seq = 12 and subject <> 'rival'")
+    if is_withdrawn { expect scenes.withdraw(boss, rival).status() == 200 }
+    expect post(eu, true_entry(11)).status() == 200
+    expect above_ten()
+      == "11 verified, 12 verified, 12 {if is_withdrawn { "withdrawn" } else { "rejected" }}"
+  })
+}
+
 test "a verified entry that can't be read is still shown, and startup says which it is" {
   with_damaged([], 5, unreadable[each(0..unreadable.size)], (boss, _) => {
     page = boss.get("/entries")
