@@ -267,5 +267,24 @@ pub Migrations is db.Schema {
       "add_prior_status",
       "alter table entry add column prior_status text not null default 'waiting'",
     ),
+    // Postgres checks the whole row at each update, so an entry whose action was damaged couldn't
+    // be rejected or withdrawn. The stored rows aren't read again, and a check that was dropped
+    // stays so.
+    db.step(
+      "let_damaged_action_be_set_aside",
+      """
+        do $$ begin
+          if exists (
+            select 1 from pg_constraint
+            where conrelid = 'entry'::regclass and conname = 'entry_action_check')
+          then
+            alter table entry drop constraint entry_action_check,
+              add constraint entry_action_check check (
+                action in ('push', 'deletion', 'permission_change')
+                or status in ('rejected', 'withdrawn')) not valid;
+          end if;
+        end $$
+        """,
+    ),
   ]
 }
