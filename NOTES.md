@@ -1,10 +1,5 @@
 # Notes
 
-## Open questions about the spec
-- **What if a true entry is withdrawn by a slip, and a rival then takes its number?** It stays out for
-  good, as any entry does that loses its number (rules 5 and 6). The ticket's case 3 asks for that,
-  so rule 14 only holds until then. The alternative is to hold the rival back until the admin decides.
-
 ## Rules that must always hold
 1. The head points at the highest entry whose whole chain back to the first is present and verified.
 2. Every entry in the chain, up to the head, holds the hash of its predecessor.
@@ -26,7 +21,7 @@
     nothing removes it.
 13. A gap that only a withdrawn entry caused is gone, and stays gone after a restart.
 14. A withdrawal never keeps a true entry out of the chain for good. If it's posted again when it's
-    next and links to the head, it's verified.
+    next and links to the head, it's verified. This holds until a rival takes its number.
 15. Damage to a waiting entry's contents never keeps the service from starting, or a true entry out
     of the chain.
 16. A search never fails over a damaged entry, and a spreadsheet shows one moment.
