@@ -13,7 +13,8 @@ import server/tables
 import ./chain { Head, Link, Outcome }
 import ./entry { Action, Entry }
 
-// `unknown` is never written. It stands for whatever else damage has left in the column.
+// No entry is given the status `unknown`. It stands for whatever else damage has left in the
+// column.
 pub type Status = waiting | verified | rejected | withdrawn | unknown
 pub Status is Json
 pub Status is Row
@@ -89,7 +90,8 @@ const latest_shown = Moment.from_seconds(284_959_296_000)    // the start of the
 
 // Every entry, in a form that can always be read. A damaged time may be one that no Moment holds,
 // such as 'infinity'. So a time is kept within bounds that no posted one reaches, and the entry
-// then fails its check like any other.
+// then fails its check like any other. A null number is 0, and a status that isn't known is
+// `unknown`.
 fn readable() -> sql.Rows<Arrival> {
   """
     select id, seq, status, prev_hash, node, action, actor, subject, details, hash,

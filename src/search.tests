@@ -51,7 +51,9 @@ test "an auditor searches by node, action, date and status" {
     expect found(ann, "node=eu&action=push&from=2027-01-02") == [6]
     expect found(ann, "status=verified") == [1, 2, 3, 4]
 
-    bad: [Str] = ["action=pull", "from=2027-02-30", "from=2027-01-02&to=2027-01-01", "node=%00"]
+    bad: [Str] = [
+      "limit=", "action=pull", "from=2027-02-30", "from=2027-01-02&to=2027-01-01", "node=%00",
+    ]
     for query in bad { expect ann.get("/entries?{query}").status() == 400 }
   })
 }
