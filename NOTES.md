@@ -41,7 +41,10 @@
   entry counts as never received, even if an earlier copy of it was dropped.
 - A dropped entry counts at the number that it was posted with. It isn't stored, so withdrawing it
   gets 404 until it has been posted again.
-- Damage that raises the stored highest number leaves a gap until the next withdrawal.
+- Damage that raises the stored highest number leaves a gap until the next withdrawal. At the
+  largest bigint, it gives 400 to `GET /gaps` and to checks.
+- If the sequence of the entries' ids is set back, a true post can get 409.
+- Each page of gaps goes through all of the waiting entries. Listing 500,000 gaps took 3 minutes.
 - A waiting entry can be withdrawn even if it's damaged. Asking again gets 409 once it's verified.
 - A withdrawn entry isn't counted as waiting, judged or dropped, and stays `withdrawn` if another
   takes its number. If it's verified after all, it keeps its `received_at`, and what was posted
@@ -54,7 +57,10 @@
   taken by then, it's kept as rejected.
 - Posting an entry again replaces a damaged copy that's waiting, and counts as a new arrival. It
   never changes a verified or rejected copy.
-- Startup rechecks every waiting entry, and the 1,000 verified entries that end at the head. It only
+- A waiting entry whose number is damaged to 0 or less, or to null, is never dropped and can't be
+  withdrawn. Reports go on counting it as waiting. It doesn't keep the true entry out.
+- A waiting entry whose status is damaged to `rejected` is taken at its word, and is out for good.
+- Startup rechecks the waiting entries, and the 1,000 verified entries that end at the head. It only
   counts the older ones, so one of those that's damaged stays `verified`, with `intact` false.
 - If startup finds the head, or an entry at or below it, damaged or missing, the service refuses to
   start, changes nothing and logs why. An operator has to restore the database.
@@ -66,13 +72,16 @@
   admin gets 503, and the key stays live until they try again.
 - A search's dates are days of `occurred_at` in UTC, and include both ends. Results are in order of
   number and then of arrival, and include entries of every status unless `status` is given.
-  A filter that's empty is ignored, and so are a spreadsheet's `limit` and `after`. Of several unknown
-  parameters, the 400 names the first.
+  A filter or an `after` that's empty is ignored, but an empty `limit` gets 400. A spreadsheet ignores
+  `limit` and `after`. Of several unknown parameters, the 400 names the first.
 - A spreadsheet has a ' before any cell that could run as a formula or be changed as a number, and
   may have one inside a cell, as in `ann,'@team`. So check hashes against `GET /entries`, which is
   exact.
 - Searches show and filter an entry by its stored status, even if damage has left it verified or
-  rejected far above the head. Only if the head passes it during a download may that call it `waiting`.
+  rejected far above the head. But if the head passes such a rejected entry during a download, that
+  download may call it `waiting`.
+- A download's time grows with the square of how many entries share one number. With 300,000 it took
+  up to 2 minutes, and 2 s when it was filtered by their node.
 - A download that has begun may go on for up to 30 s after its auditor is removed.
 - Searches still show an entry that's damaged. If one of its times is before 1000 BC or after the
   year 11000, which only damage can cause, it's shown as that bound. A text that's null is left out.
@@ -94,3 +103,5 @@
 - A node's name has up to 100 lower-case letters, digits, dots, dashes and underscores, and starts
   with a letter or a digit.
 - ADMIN_NAME adds an admin once. Changing ADMIN_PASSWORD later doesn't reset their password.
+- An admin can't be removed through the service. A new ADMIN_NAME adds a second, and the first keeps
+  their rights until the database is changed.
