@@ -67,7 +67,8 @@
 - If the head's hash is damaged while the service runs, posts get 500 and store nothing.
 - The post that fills a gap verifies everything behind it in one transaction, which may take up to
   30 minutes. Meanwhile reads go on, and other posts wait or get 503. If it takes longer it's
-  undone. The largest backlog that has been seen to close had three million entries, and took 100 s.
+  undone. The largest backlog that has been seen to close had 10,000,000 entries, and took 227 s on
+  four cores. Three million took 63 to 100 s.
 - Revoking a key waits for that key's posts, which may be waiting for a backlog. After 30 s the
   admin gets 503, and the key stays live until they try again.
 - A search's dates are days of `occurred_at` in UTC, and include both ends. Results are in order of
