@@ -185,6 +185,53 @@ test "an entry with an unknown status isn't counted as waiting, judged or droppe
   })
 }
 
+test "a waiting entry whose status is damaged to `rejected` is taken at its word" {
+  with_damaged([12], 12, "status = 'rejected'", (boss, eu) => {
+    expect post(eu, true_entry(11)).status() == 200
+    expect is_conflict(post(eu, true_entry(12)), "rejected")
+    expect is_conflict(scenes.withdraw(boss, true_entry(12)), "rejected")
+    start([])
+    expect scenes.head_seq(eu) == 11 and gaps(eu) == "12-12"
+  })
+}
+
+test "a waiting entry whose number is null is shown last as 0, and waits for good" {
+  with_damaged([12, 13], 12, "seq = null", (boss, eu) => {
+    start([])
+    expect shown(boss, "").ends_with("10 verified, 13 waiting, 0 waiting")
+    expect boss.get("/entries").json_at("items.11.intact") == "false"
+    expect search.sheet_rows(boss, "")[12].last() == "false"
+
+    for seq in [11, 12] { expect post(eu, true_entry(seq)).status() == 200 }
+    expect scenes.head_seq(eu) == 13
+    report = boss.post("/checks", "\{}")
+    expect report.text_at("verdict") == "unbroken"
+    expect report.int_at("gaps") == 0 and report.int_at("waiting") == 1
+  })
+}
+
+test "a text that's null is left out of a search, and is empty in a spreadsheet" {
+  with_damaged([], 5, "actor = null", (boss, _) => {
+    page = boss.get("/entries")
+    expect page.text_at("items.4.status") == "verified"
+      and page.json_at("items.4.intact") == "false"
+    expect not page.json_at("items.4").contains(`"actor"`)
+
+    rows = search.sheet_rows(boss, "")
+    expect rows[0][5] == "actor" and rows[5][5] == "" and rows[5].last() == "false"
+  })
+}
+
+test "if the status of the head's own entry is unknown, a post gets 500 and stores nothing" {
+  with_damaged([], 10, "status = 'verifiec'", (boss, eu) => {
+    before = ledger.all_rows()
+    expect post(eu, true_entry(11)).status() == 500 and ledger.all_rows() == before
+    expect shown(boss, "status=unknown") == "10 unknown"
+    expect boss.get("/entries?status=unknown").json_at("items.0.intact") == "true"
+    expect checks.findings(boss.post("/checks", "\{}")) == "missing 10-10, wrong_head 10"
+  })
+}
+
 test "a withdrawn entry's gap stays gone if its status is damaged" {
   with_waiting([true_entry(12), true_entry(15)], (boss, eu) => {
     expect scenes.withdraw(boss, true_entry(15)).status() == 200

@@ -154,3 +154,14 @@ test "changing ADMIN_PASSWORD doesn't reset the admin's password" {
     expect try_login("admin", scenes.admin_password).status() == 200
   })
 }
+
+test "a new ADMIN_NAME adds a second admin, and neither is listed as an auditor" {
+  scenes.with_waiting([], (_, _) => {
+    start(["ADMIN_NAME=second"])
+    for name in ["admin", "second"] {
+      boss = scenes.log_in(name, scenes.admin_password)
+      expect boss.post("/nodes", "\{\"name\":\"node-of-{name}\"}").status() == 201
+      expect boss.get("/auditors").json_at("items") == "[]"
+    }
+  })
+}

@@ -124,6 +124,8 @@ test "a misspelled filter gets 400, which names it" {
     ("actor=u7", "actor"),
     ("Node=eu", "Node"),
     ("node=eu&form=2027-01-01", "form"),
+    ("zed=1&abe=2", "zed"),
+    ("abe=2&zed=1", "abe"),
   ]
 
   scenes.with_waiting([], (boss, _) => {
@@ -191,6 +193,13 @@ test "the known parameters work, also when they're empty" {
   })
 }
 
+test "a search refuses an empty limit, and a spreadsheet ignores it" {
+  scenes.with_waiting([], (boss, _) => {
+    expect boss.get("/entries?limit=").status() == 400
+    expect sheet_rows(boss, "limit=").size == 1 + 10
+  })
+}
+
 // Each entry's number and status, as in "1 verified, 3 waiting", on which the search and the
 // spreadsheet have to agree.
 pub fn shown(client: TestClient, query: Str) -> Text {
@@ -250,6 +259,20 @@ test "an entry's text can't run as a formula, or break out of its cell" {
     _ = post(new_node("eu"), sly)
     [_, cells] = sheet_rows(new_auditor("ann"), "") else panic("one entry matches")
     expect cells[5] == "'=1+1" and cells[7] == sly.details
+  })
+}
+
+test "a spreadsheet may put a quote inside a cell, but a search gives the text exactly" {
+  scoped = Entry { ..scenes.true_entry(11), actor: "ann,@team", subject: "@acme/ui@1.0.0" }
+  scenes.with_waiting([], (boss, eu) => {
+    expect post(eu, scoped).status() == 200
+    page = boss.get("/entries")
+    expect page.text_at("items.10.actor") == "ann,@team"
+    expect page.text_at("items.10.subject") == "@acme/ui@1.0.0"
+    expect page.json_at("items.10.intact") == "true"
+
+    cells = copy sheet_rows(boss, "")[11]
+    expect cells[5] == "ann,'@team" and cells[6] == "'@acme/ui@1.0.0" and cells.last() == "true"
   })
 }
 

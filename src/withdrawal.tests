@@ -140,6 +140,18 @@ test "an entry that was withdrawn by a slip is verified if it's posted again whe
   })
 }
 
+test "once a rival takes a withdrawn entry's number, the entries that built on it are rejected" {
+  rival = Entry { ..true_entry(12), actor: "bo" }
+  with_waiting([true_entry(12), true_entry(13)], (boss, eu) => {
+    expect withdraw(boss, true_entry(12)).status() == 200
+    expect post(eu, true_entry(11)).status() == 200 and post(eu, rival).status() == 200
+    expect is_conflict(post(eu, true_entry(12)), "withdrawn")
+    expect scenes.head_seq(eu) == 12 and gaps(eu) == "13-13"
+    expect above_ten() == "11 verified, 12 withdrawn, 12 verified, 13 rejected"
+    expect boss.post("/checks", "\{}").text_at("verdict") == "unbroken"
+  })
+}
+
 test "a withdrawn entry that's next and doesn't link stays withdrawn, and leaves no gap" {
   wrong_link = Entry { ..true_entry(12), prev_hash: "f".repeat(64) }
   with_waiting([copy wrong_link], (boss, eu) => {
