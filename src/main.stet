@@ -55,7 +55,7 @@ claim before ledger.mark_withdrawn(_, id) inside db.transaction {
   ledger.lock_head returned _
     and last ledger.find returned some(found)
     and found.id == id
-    and found.listed.status is :waiting
+    and found.status is :waiting
 }
 
 // A number only stops counting toward the gaps when an entry is withdrawn.

@@ -15,7 +15,7 @@ import server/owned
 import server/sheets
 import server/verbs { Verbs }
 import ./entry { Action }
-import ./ledger { Listed, Mark, Status }
+import ./ledger { Mark, ReadableEntry, Status }
 
 pub fn add_routes(edit router: http.Router<Text>) {
   router.read("GET /entries", list_entries)
@@ -53,15 +53,15 @@ KnownParameters is http.Input {
 
 // The entries with the right status and dates. A filter can't name the year 0, and an entry's time
 // can.
-fn Search.rows(self, then: Mark, now: Mark) -> sql.Rows<ledger.Arrival> {
+fn Search.rows(self, then: Mark, now: Mark) -> sql.Rows<ledger.EntryColumns> {
   if @from is some(first) and @to is some(last) and last < first {
     fail error.bad_request("`to` is before `from`.")
   }
 
   var rows = ledger.entries_at(then, now, @status)
-  if @from is some(first) { rows = rows.where("indexed_time >= {first.start_of_day()}") }
+  if @from is some(first) { rows = rows.where("occurred_at >= {first.start_of_day()}") }
   if @to is some(last) {
-    rows = rows.where("indexed_time <= {last.start_of_day() + 24h - 1us}")
+    rows = rows.where("occurred_at <= {last.start_of_day() + 24h - 1us}")
   }
 
   rows
@@ -85,9 +85,9 @@ fn Search.query(self, then: Mark, now: Mark) -> db_query.Query {
       fields: [
         column("id", :int),
         column("seq", :int),
-        column("shown_seq", :int),
-        column("shown_status", :text),
-        column("occurred_at", :time),
+        column("readable_seq", :int),
+        column("readable_status", :text),
+        column("readable_occurred_at", :time),
         column("node", :text),
         column("action", :text),
         column("actor", :text),
@@ -95,7 +95,7 @@ fn Search.query(self, then: Mark, now: Mark) -> db_query.Query {
         column("details", :text),
         column("prev_hash", :text),
         column("hash", :text),
-        column("received_at", :time),
+        column("readable_received_at", :time),
       ],
       rule: filters.everything(),
     )
@@ -104,22 +104,22 @@ fn Search.query(self, then: Mark, now: Mark) -> db_query.Query {
 
 // Reads a page of the entries as they were at `began`, or else as they are now. Returns it with the
 // moment that it shows.
-fn read_page(search: Search, began: Mark?, wanted: db.PageRequest) -> (Page<Listed>, Mark) {
+fn read_page(search: Search, began: Mark?, wanted: db.PageRequest) -> (Page<ReadableEntry>, Mark) {
   db.snapshot(tx => {
     // Postgres would otherwise reuse a plan that was made without the search's values. That takes
     // any two dates to match few entries, and so finds and sorts all of them for each page.
     _ = tx.one<Text>("select set_config('plan_cache_mode', 'force_custom_plan', true)")
     now = ledger.mark(edit tx)
     then = began else now
-    (search.query(then, now).page_in<Listed>(edit tx, wanted), then)
+    (search.query(then, now).page_in<ReadableEntry>(edit tx, wanted), then)
   })
 }
 
-data Rechecked is csv.Csv, Json { listed: Flat<Listed>, intact: Bool }
+data Rechecked is csv.Csv, Json { stored: Flat<ReadableEntry>, intact: Bool }
 
-fn recheck(take listed: Listed) -> Rechecked {
-  intact = listed.is_intact()
-  Rechecked { listed: Flat(listed), intact }
+fn recheck(take stored: ReadableEntry) -> Rechecked {
+  intact = stored.is_intact()
+  Rechecked { stored: Flat(stored), intact }
 }
 
 fn list_entries(
@@ -149,8 +149,8 @@ fn download_entries(
     loop {
       (page, moment) = tasks.limit_waits(query_limit, () => read_page(search, began, wanted))
       began = moment
-      for listed in take page.items {
-        sheet.write_record(recheck(listed)) catch _ {
+      for stored in take page.items {
+        sheet.write_record(recheck(stored)) catch _ {
           panic("the header has a column for each field")
         }
 

@@ -23,7 +23,7 @@ pub fn gaps() -> sql.Rows<Gap> {
 }
 
 // The entries that count as received. One whose status is unknown may have been withdrawn.
-fn counted() -> sql.Rows<Arrival> {
+fn counted() -> sql.Rows<EntryColumns> {
   readable().where("status in ('waiting', 'verified', 'rejected')")
 }
 
@@ -49,13 +49,13 @@ fn forget_received(edit tx: Tx, stored_hash: Str, rehashed: Str?) {
 fn highest_intact_above(edit tx: Tx, floor: Int) -> Int? {
   var seq = Int.max_value(), id = Int.max_value()
   loop {
-    found = try tx.one<Numbered>("""
+    found = try tx.one<ReadableEntry>("""
       select * from {counted()} as stored
       where seq > {floor} and (seq, id) < ({seq}, {id})
       order by seq desc, id desc limit 1
       """)
 
-    if found.listed.is_intact() { return found.listed.seq }
-    (seq, id) = (found.listed.seq, found.id)
+    if found.is_intact() { return found.seq }
+    (seq, id) = (found.seq, found.id)
   }
 }

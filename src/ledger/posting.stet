@@ -68,7 +68,7 @@ pub fn record(edit tx: Tx, new: Entry) -> Receipt {
 
 fn status_of(edit tx: Tx, seq: Size, hash: Str) -> Status? {
   tx.one<Status>(
-    "select shown_status from {readable()} as stored where seq = {seq} and hash = {hash}"
+    "select readable_status from {readable()} as stored where seq = {seq} and hash = {hash}"
   )
 }
 
@@ -83,7 +83,7 @@ fn insert(edit tx: Tx, new: Entry, hash: Str) {
 }
 
 fn waiting_copy(edit tx: Tx, seq: Size, hash: Str) -> Link? {
-  tx.one<Numbered>("""
+  tx.one<ReadableEntry>("""
     select * from {readable()} as stored where status = 'waiting' and seq = {seq} and hash = {hash}
     """)
     ?.link()

@@ -7,9 +7,11 @@ pub type Status = waiting | verified | rejected | withdrawn | unknown
 pub Status is Json
 pub Status is Row
 
-// An entry as it's found. With the database's rules off, damage can leave any text in a column, or
-// none, and one such row mustn't hide the others.
-pub data Listed is csv.Csv, Json {
+// A stored entry, in the one form in which it's read. With the database's rules off, damage can
+// leave anything in a column, and one such row mustn't hide the others. So a text may be missing,
+// and `readable` brings the number, the status and the times into range.
+pub data ReadableEntry {
+  id: Int = 0,  // rises in order of arrival, and isn't shown to auditors
   seq: Int,
   status: Status,
   occurred_at: Moment,
@@ -23,12 +25,17 @@ pub data Listed is csv.Csv, Json {
   received_at: Moment,
 }
 
-pub Listed is Row {
-  seq as "shown_seq"
-  status as "shown_status"
+pub ReadableEntry is Json { skip id }
+pub ReadableEntry is csv.Csv { skip id }
+
+pub ReadableEntry is Row {
+  seq as "readable_seq"
+  status as "readable_status"
+  occurred_at as "readable_occurred_at"
+  received_at as "readable_received_at"
 }
 
-fn Listed.contents(self) -> Entry? {
+fn ReadableEntry.contents(self) -> Entry? {
   Entry {
     seq: try Size.of(@seq),
     prev_hash: try @prev_hash,
@@ -41,54 +48,60 @@ fn Listed.contents(self) -> Entry? {
   }
 }
 
-pub fn Listed.is_intact(self) -> Bool { @contents() is some(contents) and @hash == contents.hash() }
+pub fn ReadableEntry.is_intact(self) -> Bool {
+  @contents() is some(contents) and @hash == contents.hash()
+}
 
-// Beside what's shown, this has some columns just as they're stored, so that a condition on one can
-// use its index. `indexed_time` is `occurred_at`.
-pub data Arrival is Row {
-  id: Int,
+// An entry that lacks either hash isn't intact, and no true hash is empty.
+fn ReadableEntry.link(self) -> Link {
+  Link {
+    id: @id,
+    seq: @seq,
+    prev_hash: @prev_hash else "",
+    hash: @hash else "",
+    is_intact: @is_intact(),
+  }
+}
+
+// The columns that a query of the entries can name. No row is read as this type. A name that begins
+// with `readable_` is worked out, and any other is the table's own column, just as it's stored.
+// Test and sort by those, since they have the indexes.
+pub data EntryColumns is Row {
+  entry: ReadableEntry,
   seq: Int,
   status: Text,
-  indexed_time: Moment,
+  occurred_at: Moment,
   withdrawal: Int,
   prior_status: Text,
-  listed: Listed,
 }
 
 const earliest_shown = Moment.from_seconds(-93_692_592_000)  // the start of 1000 BC
 const latest_shown = Moment.from_seconds(284_959_296_000)    // the start of the year 11000
 
-// Every entry, in a form that can always be read. A damaged time may be one that no Moment holds,
-// such as 'infinity'. So a time is kept within bounds that no posted one reaches, and the entry
-// then fails its check like any other. A null number is 0, and a status that isn't known is
-// `unknown`.
-fn readable() -> sql.Rows<Arrival> {
+// An expression that gives the name of a `Status`.
+type StatusName {}
+
+fn current_status() -> sql.Fragment<StatusName> {
+  "case when status in ('waiting', 'verified', 'rejected', 'withdrawn') then status else 'unknown' end"
+}
+
+// Every entry, as it is now.
+fn readable() -> sql.Rows<EntryColumns> { readable_with(current_status()) }
+
+// A null number is read as 0. A damaged time may be one that no Moment holds, such as 'infinity'.
+// So a time is kept within bounds that no posted one reaches, and the entry then fails its check
+// like any other.
+fn readable_with(status: sql.Fragment<StatusName>) -> sql.Rows<EntryColumns> {
   """
-    select id, seq, status, prev_hash, node, action, actor, subject, details, hash,
-      least(greatest(occurred_at, {earliest_shown}), {latest_shown}) as occurred_at,
-      least(greatest(received_at, {earliest_shown}), {latest_shown}) as received_at,
-      coalesce(seq, 0) as shown_seq, occurred_at as indexed_time, withdrawal, prior_status,
-      case when status in ('waiting', 'verified', 'rejected', 'withdrawn') then status
-        else 'unknown' end as shown_status
+    select *, coalesce(seq, 0) as readable_seq, {status} as readable_status,
+      least(greatest(occurred_at, {earliest_shown}), {latest_shown}) as readable_occurred_at,
+      least(greatest(received_at, {earliest_shown}), {latest_shown}) as readable_received_at
     from {Entries.rows()}
     """
 }
 
-data Numbered is Row { id: Int, listed: Listed }
-
-// An entry that lacks either hash isn't intact, and no true hash is empty.
-fn Numbered.link(self) -> Link {
-  Link {
-    id: @id,
-    seq: @listed.seq,
-    prev_hash: @listed.prev_hash else "",
-    hash: @listed.hash else "",
-    is_intact: @listed.is_intact(),
-  }
-}
-
-fn find(edit tx: Tx, seq: Size, hash: Str) -> Numbered? {
-  tx.one<Numbered>("select * from {readable()} as stored where seq = {seq} and hash = {hash}")
+fn find(edit tx: Tx, seq: Size, hash: Str) -> ReadableEntry? {
+  tx.one<ReadableEntry>("select * from {readable()} as stored where seq = {seq} and hash = {hash}")
 }
 
 pub fn count_waiting(edit tx: Tx) -> Int {
@@ -103,13 +116,13 @@ pub fn each_verified(edit tx: Tx, visit: fn(Link)) {
 
   var seq = Int.min_value(), id = Int.min_value()
   loop {
-    batch = tx.all<Numbered>("""
+    batch = tx.all<ReadableEntry>("""
       select * from {readable()} as stored where status = 'verified' and (seq, id) > ({seq}, {id})
       order by seq, id limit {batch_size}
       """)
 
     for found in batch { visit(found.link()) }
     last = batch.last() else break
-    (seq, id) = (last.listed.seq, last.id)
+    (seq, id) = (last.seq, last.id)
   }
 }

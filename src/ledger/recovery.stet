@@ -54,10 +54,10 @@ fn check_newest(edit tx: Tx, current: Head) {
     0
   }
 
-  stored = tx.all<Numbered>(
+  stored = tx.all<ReadableEntry>(
     "select * from {readable()} as stored where status = 'verified' and seq >= {oldest}"
   )
-  newest: Map<Int, Link> = Map.of(stored, found => (found.listed.seq, found.link()))
+  newest: Map<Int, Link> = Map.of(stored, found => (found.seq, found.link()))
   if chain.find_break(current, oldest, newest) is some(seq) {
     intact = maps.count(newest, link => link.is_intact)
     fail error.other(

@@ -14,7 +14,7 @@ fn read_batch(edit tx: Tx, cursor: Cursor) -> List<Link> {
     every link in result { cursor.is_before(link) }
   }
 
-  stored = tx.all<Numbered>("""
+  stored = tx.all<ReadableEntry>("""
     select * from {readable()} as stored
     where status = 'waiting' and (seq, id) > ({cursor.seq}, {cursor.id})
     order by seq, id limit {batch_size}

@@ -6,13 +6,12 @@ pub fn withdraw(edit tx: Tx, seq: Size, hash: Str) -> Status? {
   // The entry is looked up under the lock, and is withdrawn just if it was waiting.
   claim before find(_, _, _) { lock_head returned _ }
   claim if succeeds {
-    last find(seq: seq, hash: hash) returned found and match found?.listed.status {
+    last find(seq: seq, hash: hash) returned found and match found?.status {
       some(:waiting) => result == some(Status.withdrawn)
         and mark_withdrawn returned _
         and forget_received(stored_hash: hash) returned _
-      else => result == found?.listed.status
-        and mark_withdrawn never called
-        and forget_received never called
+      else =>
+        result == found?.status and mark_withdrawn never called and forget_received never called
     }
   }
 
@@ -20,10 +19,10 @@ pub fn withdraw(edit tx: Tx, seq: Size, hash: Str) -> Status? {
 
   _ = lock_head(edit tx)
   found = try find(edit tx, seq, hash)
-  if found.listed.status is not :waiting { return found.listed.status }
+  if found.status is not :waiting { return found.status }
 
   mark_withdrawn(edit tx, found.id)
-  forget_received(edit tx, hash, found.listed.contents()?.hash())
+  forget_received(edit tx, hash, found.contents()?.hash())
   Status.withdrawn
 }
 
