@@ -25,13 +25,15 @@ pub fn record(edit tx: Tx, new: Entry) -> Receipt {
 
   // Posting such an entry writes nothing unless it brings the entry back.
   claim before insert(_, _, _) {
-    last status_of(seq: new.seq) returned status
-      and (status is not some(:withdrawn) | some(:unknown) or reinstate(new: new) called)
+    last find(seq: new.seq) returned found
+      and (found?.status is not some(:withdrawn) | some(:unknown) or reinstate(new: new) called)
   }
 
   claim before save_head(_, _, _) { insert called }
   claim before note_received(_, _, _) { insert called }
-  claim before drop(_, _) { insert called or last status_of returned some(:waiting) }
+  claim before drop(_, _) {
+    insert called or (last find returned some(found) and found.status is :waiting)
+  }
 
   // No withdrawal or unknown status keeps an entry from being judged when it could follow the head.
   claim if succeeds {
@@ -41,19 +43,20 @@ pub fn record(edit tx: Tx, new: Entry) -> Receipt {
 
   hash = new.hash()
   var current = lock_head(edit tx)
-  match status_of(edit tx, new.seq, hash) {
-    some(:waiting) => {
-      if waiting_copy(edit tx, new.seq, hash) is some(link) and current.should_drop(link) {
-        drop(edit tx, link)
+  if find(edit tx, new.seq, hash) is some(stored) {
+    match stored.status {
+      :waiting => {
+        link = stored.link()
+        if current.should_drop(link) { drop(edit tx, link) }
       }
-    }
-    some(:verified) | some(:rejected) | none => {}
-    some(set_aside) => {
-      if new.seq != current.seq + 1 or new.prev_hash != current.hash {
-        return Receipt { seq: new.seq, hash, status: set_aside, head: current }
-      }
+      :verified | :rejected => {}
+      :withdrawn | :unknown => {
+        if new.seq != current.seq + 1 or new.prev_hash != current.hash {
+          return Receipt { seq: new.seq, hash, status: stored.status, head: current }
+        }
 
-      reinstate(edit tx, new, hash, set_aside)
+        reinstate(edit tx, new, hash, stored.status)
+      }
     }
   }
 
@@ -62,14 +65,8 @@ pub fn record(edit tx: Tx, new: Entry) -> Receipt {
 
   if new.seq > current.seq { note_received(edit tx, new.seq, hash) }
   save_head(edit tx, current, new.seq)
-  status = row.required(status_of(edit tx, new.seq, hash))
+  status = row.required(find(edit tx, new.seq, hash)).status
   Receipt { seq: new.seq, hash, status, head: current }
-}
-
-fn status_of(edit tx: Tx, seq: Size, hash: Str) -> Status? {
-  tx.one<Status>(
-    "select readable_status from {readable()} as stored where seq = {seq} and hash = {hash}"
-  )
 }
 
 fn insert(edit tx: Tx, new: Entry, hash: Str) {
@@ -80,13 +77,6 @@ fn insert(edit tx: Tx, new: Entry, hash: Str) {
       {new.details}, {new.occurred_at}, {hash})
     on conflict (seq, hash) do nothing
     """)
-}
-
-fn waiting_copy(edit tx: Tx, seq: Size, hash: Str) -> Link? {
-  tx.one<ReadableEntry>("""
-    select * from {readable()} as stored where status = 'waiting' and seq = {seq} and hash = {hash}
-    """)
-    ?.link()
 }
 
 // Lets an entry that's withdrawn or unknown be judged after all. Its stored contents may have been
