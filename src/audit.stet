@@ -2,10 +2,7 @@
 // or output, and its memory doesn't grow with the chain.
 import json { Json }
 import sql { Row }
-import ./chain { Head, zero_hash }
-
-// What a check needs to know of a verified entry. Damage may have given it any number.
-pub data Seen { seq: Int, prev_hash: Text, hash: Text, is_intact: Bool }
+import ./chain { Head, Link, zero_hash }
 
 // Findings at one number are listed in this order.
 pub type Kind = missing | altered | unlinked | stray | wrong_head | differs
@@ -29,7 +26,7 @@ fn Findings.add(edit self, finding: Finding) {
 }
 
 // Whether these are entries 1, 2, 3 and so on, each intact and holding the hash of the one before.
-spec fn is_chain(entries: [Seen]) -> Bool {
+spec fn is_chain(entries: [Link]) -> Bool {
   every i in 0..entries.size {
     entries[i].is_intact
       and entries[i].seq == i + 1
@@ -38,7 +35,7 @@ spec fn is_chain(entries: [Seen]) -> Bool {
 }
 
 // Whether a chain of these entries had this head at some time.
-spec fn had_head(entries: [Seen], head: Head) -> Bool {
+spec fn had_head(entries: [Link], head: Head) -> Bool {
   head.seq <= entries.size
     and head.hash == (if head.seq == 0 { zero_hash } else { entries[head.seq - 1].hash })
 }
@@ -47,7 +44,7 @@ spec fn had_head(entries: [Seen], head: Head) -> Bool {
 pub type Audit {
   pub readonly head: Head,
   pub readonly noted: ProofOnly<List<Head>>,
-  pub readonly seen: ProofOnly<List<Seen>> = proof_only([]),
+  pub readonly seen: ProofOnly<List<Link>> = proof_only([]),
   reached: Head,            // the highest entry so far that isn't stray
   unconfirmed: List<Head>,  // the noted heads that the chain hasn't agreed with yet
   findings: Findings,
@@ -80,7 +77,7 @@ pub fn Audit.new(head: Head, noted: [Head], most_findings: Size) -> Audit {
 }
 
 // Takes the next entry, in order of number and then of arrival.
-pub fn Audit.add(edit self, entry: Seen) {
+pub fn Audit.add(edit self, entry: Link) {
   require @last_seq is none or (@last_seq is some(last) and last <= entry.seq)
   claim @seen == old @seen + [entry] and @head == old @head and @noted == old @noted
 

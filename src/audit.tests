@@ -6,12 +6,13 @@ fn hash_of(seq: Int) -> Text {
 
 fn head_at(seq: Size) -> Head { Head { seq, hash: hash_of(seq) } }
 
-fn honest(seq: Int) -> Seen {
-  Seen { seq, prev_hash: hash_of(seq - 1), hash: hash_of(seq), is_intact: true }
+// A check takes entries in the order that it's given them, and doesn't look at their ids.
+fn honest(seq: Int) -> Link {
+  Link { id: 0, seq, prev_hash: hash_of(seq - 1), hash: hash_of(seq), is_intact: true }
 }
 
 // `entries` are in order of arrival.
-fn conclude(head: Head, entries: [Seen], noted: [Head], most_findings: Size) -> Conclusion {
+fn conclude(head: Head, entries: [Link], noted: [Head], most_findings: Size) -> Conclusion {
   var audit = Audit(head, noted, most_findings)
   for entry in entries.sorted_by(entry => entry.seq) { audit.add(entry) }
   audit.finish()
@@ -24,7 +25,7 @@ pub fn describe(findings: [Finding]) -> Text {
     .join(", ")
 }
 
-fn found(head: Head, entries: [Seen], noted: [Head] = []) -> Text {
+fn found(head: Head, entries: [Link], noted: [Head] = []) -> Text {
   describe(conclude(head, entries, noted, 1_000).findings)
 }
 
@@ -35,7 +36,7 @@ expect found(Head { seq: 0, hash: "f" }, [], [Head { seq: 0, hash: "f" }])
   == "wrong_head 0, differs 0"
 
 expect found(head_at(4), [honest(3), honest(4)]) == "missing 1-2"
-expect found(head_at(1), [Seen { ..honest(1), prev_hash: "f" }]) == "unlinked 1"
+expect found(head_at(1), [Link { ..honest(1), prev_hash: "f" }]) == "unlinked 1"
 expect found(head_at(1), [honest(0), honest(1)]) == "unlinked 0"
 
 test "a missing tail is one finding, however long it is" {
@@ -44,7 +45,7 @@ test "a missing tail is one finding, however long it is" {
 }
 
 test "the first to arrive holds a number, and the other kinds ignore a stray" {
-  bad = Seen { seq: 1, prev_hash: "f", hash: "f", is_intact: false }
+  bad = Link { ..honest(1), prev_hash: "f", hash: "f", is_intact: false }
   expect found(head_at(2), [honest(1), copy bad, copy bad, honest(2)]) == "stray 1"
   expect found(head_at(0), [copy bad, copy bad]) == "stray 1"
   expect found(head_at(2), [bad, honest(1), honest(2)], [head_at(1)])
@@ -53,14 +54,14 @@ test "the first to arrive holds a number, and the other kinds ignore a stray" {
 
 test "the lowest and highest numbers that a column can hold are reported" {
   (lowest, highest) = (Int.min_value(), Int.max_value())
-  entries = [lowest, 1, highest].map(seq => Seen { ..honest(1), seq, is_intact: seq == 1 })
+  entries = [lowest, 1, highest].map(seq => Link { ..honest(1), seq, is_intact: seq == 1 })
   expect found(head_at(1), entries) == "altered {lowest}, unlinked {lowest}, stray {highest}"
 }
 
-// The ticket's words, worked out slowly for one number at a time.
-data Model { head: Head, entries: List<Seen>, noted: List<Head> }
+// README.md's table of findings, worked out slowly for one number at a time.
+data Model { head: Head, entries: List<Link>, noted: List<Head> }
 
-fn Model.entry_at(self, seq: Int) -> Seen? {
+fn Model.entry_at(self, seq: Int) -> Link? {
   if seq > @head.seq { none } else { copy @entries.first_where(entry => entry.seq == seq) }
 }
 

@@ -29,9 +29,9 @@ pub fn Head.should_drop(self, waiting: Link) -> Bool {
   waiting.seq > @seq and not waiting.is_intact
 }
 
-type Verdict = verify | reject | drop | wait
+type Judgment = verify | reject | drop | wait
 
-fn judge(head: Head, link: Link) -> Verdict {
+fn judge(head: Head, link: Link) -> Judgment {
   if head.should_drop(link) { return :drop }
   if link.seq <= head.seq { return :reject }
   if head.is_short_of(link.seq) { return :wait }
@@ -59,7 +59,7 @@ pub spec fn is_rival(winner: Link, rival: Link) -> Bool {
   rival.is_intact and rival.seq == winner.seq and rival.prev_hash == winner.prev_hash
 }
 
-pub spec fn has_verdict(outcome: Outcome, link: Link) -> Bool {
+pub spec fn is_judged(outcome: Outcome, link: Link) -> Bool {
   outcome.verified.has(link) or outcome.rejected.has(link) or outcome.dropped.has(link)
 }
 
@@ -108,7 +108,7 @@ pub fn advance(head: Head, waiting: [Link]) -> Outcome {
   // An entry that might yet join the chain is never rejected, and no other is left waiting.
   claim every link in result.rejected { waiting.has(link) and link.seq <= result.head.seq + 1 }
   claim every link in waiting {
-    if link.seq <= result.head.seq + 1 { has_verdict(result, link) }
+    if link.seq <= result.head.seq + 1 { is_judged(result, link) }
   }
 
   var outcome = Outcome { head }

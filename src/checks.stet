@@ -10,7 +10,7 @@ import server/owned
 import server/row
 import server/slots
 import server/verbs { Verbs }
-import ./audit { Audit, Conclusion, Finding, Seen, Verdict }
+import ./audit { Audit, Conclusion, Finding, Verdict }
 import ./chain { Head }
 import ./intake
 import ./ledger
@@ -128,15 +128,7 @@ fn check_chain(edit tx: Tx, head: Head, noted: [Head]) -> Conclusion {
   }
 
   var check = Audit(head, noted, most_findings)
-  ledger.each_verified(edit tx, link => {
-    check.add(Seen {
-      seq: link.seq,
-      prev_hash: link.prev_hash,
-      hash: link.hash,
-      is_intact: link.is_intact,
-    })
-  })
-
+  ledger.each_verified(edit tx, link => check.add(link))
   check.finish()
 }
 

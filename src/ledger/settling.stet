@@ -1,4 +1,4 @@
-// Judges the waiting entries a batch at a time, and saves each verdict.
+// Judges the waiting entries a batch at a time, and saves what becomes of each.
 part of ledger
 
 // There may be any number of entries, so they're read this many at a time.
@@ -37,7 +37,7 @@ spec fn is_waiting(link: Link) -> Bool {
 }
 
 spec fn was_judged(link: Link) -> Bool {
-  any save(_, outcome) returned _ { chain.has_verdict(outcome, link) }
+  any save(_, outcome) returned _ { chain.is_judged(outcome, link) }
 }
 
 type Until = first_gap | end
@@ -72,14 +72,14 @@ fn settle(edit tx: Tx, start: Head, first_seq: Size, until: Until) -> Head {
     }
   }
 
-  // No entry gets a verdict in two batches.
+  // No entry is judged in two batches.
   claim before save(_, outcome) {
     every link: Link {
-      if chain.has_verdict(outcome, link) { not was_judged(link) }
+      if chain.is_judged(outcome, link) { not was_judged(link) }
     }
   }
 
-  // Each that the head has reached gets one, and with `:end`, so does each that's damaged.
+  // Each that the head has reached is judged, and with `:end`, so is each that's damaged.
   claim every link: Link {
     if succeeds and is_waiting(link) and link.seq >= first_seq {
       if link.seq <= result.seq + 1 or (until is :end and not link.is_intact) { was_judged(link) }
