@@ -12,8 +12,9 @@ import server/slots
 import server/verbs { Verbs }
 import ./audit { Audit, Conclusion, Finding, Verdict }
 import ./chain { Head }
-import ./intake
+import ./entry { Hash, largest_seq }
 import ./ledger
+import ./overload { busy }
 
 pub fn add_routes(edit router: http.Router<Text>) {
   router.with(http.Options { time_limit: 30m }, group => group.write("POST /checks", run_check))
@@ -49,8 +50,8 @@ fn show_report(_: SignedIn<Text>, id: Int) -> Report {
   error.found(db.one<Report>("select * from report where id = {id}"))
 }
 
-type NotedSeq = Int where 0 <= it <= intake.largest_seq
-data Noted is Json { seq: NotedSeq, hash: intake.Hash }
+type NotedSeq = Int where 0 <= it <= largest_seq
+data Noted is Json { seq: NotedSeq, hash: Hash }
 type NotedList = List<Noted> where it.size <= 100
 data CheckRequest is Json { noted: NotedList = [] }
 
@@ -71,7 +72,7 @@ fn run_check(caller: SignedIn<Text>, request: CheckRequest) -> Created<Report> {
     save(db.long_snapshot(edit nothing, (tx, _) => examine(edit tx, member.name, noted)))
   })
 
-  Created(saved else fail intake.busy())
+  Created(saved else fail busy())
 }
 
 // `tx` has to see a single moment, or entries that were verified meanwhile would look stray.
@@ -145,5 +146,5 @@ fn save(report: Report) -> Report {
       {report.findings})
     on conflict (id) do nothing returning *
     """)
-    else fail intake.busy()
+    else fail busy()
 }

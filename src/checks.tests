@@ -64,7 +64,7 @@ test "a malformed request gets 400, and leaves no report" {
       expect try_check(ann, [Head { seq: 0, hash }]).status() == 400
     }
 
-    most = List.filled_by(100, n => Head { seq: intake.largest_seq - n, hash: zeros })
+    most = List.filled_by(100, n => Head { seq: largest_seq - n, hash: zeros })
     expect try_check(ann, most + [Head { seq: 0, hash: zeros }]).status() == 400
     expect try_check(ann, [Head { seq: 1 << 53, hash: zeros }]).status() == 400
     bodies: [Str] = [

@@ -8,6 +8,15 @@ pub type Action = push | deletion | permission_change
 pub Action is Json
 pub Action is Row
 
+// This is the last number that every JSON reader keeps exactly.
+pub const largest_seq = 9_007_199_254_740_991
+
+pub type Seq = Int where 1 <= it <= largest_seq
+
+pub type Hash = Text
+  where it.size == 64 and it.bytes.all(byte => byte is '0'..='9' | 'a'..='f'),
+    "must be 64 lower-case hex digits"
+
 // The fields have no limits here, so that a damaged entry can still be rechecked. It isn't a Row,
 // since a query that read one would fail on a damaged row that doesn't fit.
 pub data Entry is Json {

@@ -7,8 +7,9 @@ import server/http { Response, SignedIn, Staff }
 import server/slots
 import server/verbs { Verbs }
 import ./access
-import ./entry { Action, Entry }
+import ./entry { Action, Entry, Hash, Seq }
 import ./ledger
+import ./overload { busy }
 
 // The entry that fills a gap verifies all that waited behind it, in its own transaction. If that
 // ran out of time the gap could never close, so the limit is long. The body's limit allows for the
@@ -22,15 +23,6 @@ pub fn add_routes(edit router: http.Router<Text>) {
 
   router.write("POST /entries/withdraw", withdraw_entry)
 }
-
-// This is the last number that every JSON reader keeps exactly.
-pub const largest_seq = 9_007_199_254_740_991
-
-type Seq = Int where 1 <= it <= largest_seq
-
-pub type Hash = Text
-  where it.size == 64 and it.bytes.all(byte => byte is '0'..='9' | 'a'..='f'),
-    "must be 64 lower-case hex digits"
 
 type Name = Text where 1 <= it.size <= 2_000
 type Details = Text where it.size <= 16_000
@@ -63,8 +55,6 @@ const writes_at_once = 4
 fn in_turn<T: Owned, E>(write: fn() -> T fails E) -> T {
   slots.run_when_free("posts", () => writes_at_once, 10s, write) else fail busy()
 }
-
-pub fn busy() -> error.Error { error.with_retry_after(error.new(503, code: "busy"), 5s) }
 
 fn post_entry(caller: SignedIn<Text>, posted: Posted) -> Response {
   receipt = in_turn(() => db.transaction(tx => store(edit tx, caller, posted)))
