@@ -1,4 +1,5 @@
-// The tables, and how accounts are kept.
+// How the tables came to be as they are, and how accounts are kept. A later step may replace an
+// earlier one's rule, so read SCHEMA.md for what's in force today.
 import server/api_keys_sql
 import server/db
 import server/db_rules
@@ -11,14 +12,14 @@ pub const accounts: members_sql.Accounts = members_sql.Accounts {}
 pub type Migrations {}
 
 // At startup the server runs any of these that it hasn't run before. To change a table, add a step
-// at the end, and never edit one that has run.
+// at the end and update SCHEMA.md. Never edit a step that has run.
 pub Migrations is db.Schema {
   steps = [
     db.app_id("9674af5cd8c861d1"),
     members_sql.create_table,
     session_sql.create_table,
     idempotency_sql.create_table,
-    // One row. An empty chain's head is number 0, and the first entry links to its hash of zeros.
+    // An empty chain's head is number 0, and the first entry links to its hash of zeros.
     db.step(
       "create_head",
       """
@@ -31,8 +32,7 @@ pub Migrations is db.Schema {
     ),
     api_keys_sql.create_table,
     db.step("create_node", "create table node (name text primary key)"),
-    // Everything that was received, in the order of `id`. Several entries may claim one `seq`,
-    // since which is right can't be told until the head gets there.
+    // `allow_withdrawn` and `let_damaged_action_be_set_aside` each replace one of these checks.
     db.step(
       "create_entry",
       """
@@ -55,15 +55,17 @@ pub Migrations is db.Schema {
         create index waiting_entry on entry (seq, id) where status = 'waiting'
         """,
     ),
-    // The highest number ever received. It outlasts a dropped entry, so that's listed as a gap.
+    // The highest number that was received and not withdrawn. It outlasts a dropped entry, so
+    // that's listed as a gap.
     db.step(
       "add_highest_seq",
       "alter table head add column highest_seq bigint not null default 0 check (highest_seq >= seq)",
     ),
-    // The database keeps these rules whichever code or program writes to it.
     db_rules.on_insert("entry_starts_waiting", "entry", "new.status = 'waiting'"),
+    // Replaced by `judged_entry_is_final`, and that by `verdict_is_final`.
     db_rules.on_update("settled_entry_is_final", "entry", "old.status = 'waiting'"),
     db_rules.on_delete("settled_entry_stays", "entry", "old.status = 'waiting'"),
+    // Replaced by the trigger in `check_links_by_row`.
     db_rules.on_update(
       "verified_entry_is_linked",
       "entry",
@@ -77,6 +79,7 @@ pub Migrations is db.Schema {
         """,
     ),
     db_rules.on_update("head_never_falls", "head", "new.seq >= old.seq"),
+    // Replaced by the trigger in `check_head_by_row`.
     db_rules.on_update(
       "head_is_verified",
       "head",
@@ -99,7 +102,8 @@ pub Migrations is db.Schema {
     // to verify, and they need none of its turn-taking, since the head never falls.
     //
     // A transaction that verifies an entry has to move the head up to it, and one that rejects an
-    // entry has to leave the head where that entry could never follow it.
+    // entry has to leave the head where that entry could never follow it. `allow_withdrawn` narrows
+    // this trigger to just those two statuses.
     db.step(
       "head_has_reached_settled_entry",
       """
@@ -131,7 +135,6 @@ pub Migrations is db.Schema {
           execute function head_never_stops_short()
         """,
     ),
-    // One row for each check. It has its author's name and not their id, since it outlasts them.
     db.step(
       "create_report",
       """
@@ -165,9 +168,8 @@ pub Migrations is db.Schema {
           execute function head_has_reached_settled_entry()
         """,
     ).block_rollback(),
-    // The number and hash of each entry that was posted above the head, until it's withdrawn. They
-    // outlast the entry's damage or drop, so a withdrawal can work out `highest_seq` again. Of the
-    // entries that were dropped before this step, only a number that's still the highest is known.
+    // This lets a withdrawal work out `highest_seq` again. Of the entries that were dropped before
+    // this step, only a number that's still the highest is known.
     db.step(
       "create_received",
       """
@@ -180,7 +182,8 @@ pub Migrations is db.Schema {
           where highest_seq > seq and not exists (select 1 from entry where entry.seq = highest_seq)
         """,
     ),
-    // A withdrawn entry is no longer final, but a transaction that changes one has to verify it.
+    // A transaction that changes a withdrawn entry has to verify it. `unknown_entry_can_only_join`
+    // widens this trigger to unknown entries, under the same name.
     db.step(
       "withdrawn_entry_can_only_join",
       """
@@ -197,17 +200,17 @@ pub Migrations is db.Schema {
           execute function withdrawn_entry_can_only_join()
         """,
     ),
+    // Replaced by `verdict_is_final`.
     db_rules.on_update("judged_entry_is_final", "entry", "old.status in ('waiting', 'withdrawn')"),
     db_rules.drop("settled_entry_is_final"),
-    // Withdrawals are numbered from 1, and an entry keeps its number even if it's verified later.
-    // That lets a download tell what the status was when it began.
+    // These two and `prior_status` let a download tell what a status was when it began.
     db.step(
       "add_last_withdrawal",
       "alter table head add column last_withdrawal bigint not null default 0",
     ),
     db.step("add_withdrawal", "alter table entry add column withdrawal bigint not null default 0"),
     // A db_rule that reads `entry` has its commit gather every changed entry into one array, which
-    // can't hold three million. These triggers keep the same two rules a row at a time. They need
+    // can't hold three million. These triggers keep two such rules a row at a time. They need
     // no turn-taking, since they only look for a verified entry, and that never changes. Their
     // plans are kept, so one that's made while the table is small mustn't be a scan.
     db.step(
@@ -262,7 +265,6 @@ pub Migrations is db.Schema {
       "(old.status in ('verified', 'rejected')) is not true",
     ),
     db_rules.drop("judged_entry_is_final"),
-    // What an entry was before it was judged, for a download that began then.
     db.step(
       "add_prior_status",
       "alter table entry add column prior_status text not null default 'waiting'",

@@ -1,12 +1,55 @@
 import keys
 import sql
 import server/scenarios
+import server/test_db
 import ./entry { Entry }
 import ./ledger { insert_waiting }
 import ./scenes { head_seq, honest_chain, new_node, post, stored, try_sql, with_server }
 
 with scenarios
 with Keys, keys.KeyChecks = scenes.fake_keys()
+
+const schema_page: Str = embed "../SCHEMA.md"
+
+// The first two cells of each row of SCHEMA.md that has a name, as in "head seq bigint".
+fn described() -> List<Text> {
+  var found = List<Text>(), section = ""
+  for line in schema_page.lines() {
+    if line.strip_prefix("## ") is some(heading) { section = heading }
+    if line.starts_with("| `") {
+      cells = line.split('|').map(cell => cell.trim().replace("`", ""))
+      found.push("{section} {cells[1]} {cells[2]}")
+    }
+  }
+
+  found
+}
+
+// The same for the tables that aren't the server library's, apart from their primary keys.
+fn in_force() -> List<Text> {
+  test_db.rows("""
+    select distinct relname || ' ' || name || ' ' || kind
+    from pg_class join (
+      select attrelid, attname::text, replace(format_type(atttypid, null), 'stamp with time zone', 'stamptz')
+        from pg_attribute where attnum > 0 and not attisdropped
+      union all select conrelid, conname, case contype when 'c' then 'check' else 'foreign key' end
+        from pg_constraint where contype in ('c', 'f')
+      union all select indrelid, indexrelid::regclass::text,
+          case when indisunique then 'unique index' else 'index' end
+        from pg_index where not indisprimary
+      union all select tgrelid, regexp_replace(tgname, '^st_rule_(.*)_[0-9]+$', '\\1'),
+          case when starts_with(tgname, 'st_rule_') then 'db_rule' else 'trigger' end
+        from pg_trigger where not tgisinternal
+    ) as item (owner, name, kind) on owner = pg_class.oid
+    where relkind = 'r' and relnamespace = 'public'::regnamespace
+      and not starts_with(relname, 'st_') and relname <> 'acted_once'
+    """)
+    .map(row => copy row[0] else "null")
+}
+
+test "SCHEMA.md lists just the columns, rules and indexes that a new database has" {
+  with_server(() => { expect described().sorted() == in_force().sorted() })
+}
 
 test "the database refuses a write that would break the chain" {
   with_server(() => {
