@@ -7,10 +7,13 @@ import server/test_db
 import server/two_worlds
 import ./chain
 import ./entry { Action, Entry }
-import ./scenes { admin, honest_chain, new_auditor, new_node, post, stored, with_server }
+import ./testing/direct { stored }
+import ./testing/requests { body_of, post }
+import ./testing/samples { honest_chain }
+import ./testing/scenes { admin, fake_keys, log_in, new_auditor, new_node, with_server }
 
 with scenarios
-with Keys, keys.KeyChecks = scenes.fake_keys()
+with Keys, keys.KeyChecks = fake_keys()
 
 // This covers every route, including those that are added later.
 test "nodes only post and follow the head, auditors only read and check, and nobody else does any" {
@@ -22,10 +25,10 @@ fn set_up_roles(name: Str) -> Customer {
   (boss, node_name, password) = (admin(), name.lower_ascii(), "{name}'s new password")
   change = json.object().put("password", "{name}'s password").put("new_password", password)
   expect new_auditor(name).post("/password", change.finish()).status() == 200
-  (auditor, node) = (scenes.log_in(name, password), new_node(node_name))
+  (auditor, node) = (log_in(name, password), new_node(node_name))
 
   secret = Entry { ..copy honest_chain(2)[1], node: node_name, details: "a secret of {name}" }
-  body = scenes.body_of(secret).replace("\{", "\{\"hash\":\"{secret.hash()}\",")
+  body = body_of(secret).replace("\{", "\{\"hash\":\"{secret.hash()}\",")
   expect node.post("/entries", body).status() == 202
   for action in Action.all {
     expect post(node, Entry { ..copy secret, action }).status() == 202

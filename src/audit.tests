@@ -1,4 +1,5 @@
 import random
+import ./testing/reports { describe }
 
 fn hash_of(seq: Int) -> Text {
   if seq == 0 { zero_hash } else { "h{seq}" }
@@ -16,13 +17,6 @@ fn conclude(head: Head, entries: [Link], noted: [Head], most_findings: Size) -> 
   var audit = Audit(head, noted, most_findings)
   for entry in entries.sorted_by(entry => entry.seq) { audit.add(entry) }
   audit.finish()
-}
-
-// As in "missing 2-3, stray 5".
-pub fn describe(findings: [Finding]) -> Text {
-  findings
-    .map(found => "{found.kind} {found.seq}{if found.last is some(last) { "-{last}" } else { "" }}")
-    .join(", ")
 }
 
 fn found(head: Head, entries: [Link], noted: [Head] = []) -> Text {

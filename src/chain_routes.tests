@@ -1,15 +1,17 @@
 import keys
 import server/scenarios { anonymous }
 import ./entry { Entry }
-import ./scenes { gaps, honest_chain, new_auditor, new_node, post, with_server }
+import ./testing/requests { listed_gaps, post }
+import ./testing/samples { honest_chain, mislinked }
+import ./testing/scenes { fake_keys, new_auditor, new_node, with_server }
 
 with scenarios
-with Keys, keys.KeyChecks = scenes.fake_keys()
+with Keys, keys.KeyChecks = fake_keys()
 
 test "gaps are listed until they're filled" {
   with_server(() => {
     (eu, ann, entries) = (new_node("eu"), new_auditor("ann"), honest_chain(7))
-    expect gaps(ann) == "" and anonymous().get("/gaps").status() == 401
+    expect listed_gaps(ann) == "" and anonymous().get("/gaps").status() == 401
     for (seq, expected) in [
       (7, "1-6"),
       (3, "1-2, 4-6"),
@@ -20,7 +22,7 @@ test "gaps are listed until they're filled" {
       (4, ""),
     ] {
       _ = post(eu, entries[seq - 1])
-      expect gaps(ann) == expected and gaps(eu) == expected
+      expect listed_gaps(ann) == expected and listed_gaps(eu) == expected
     }
   })
 }
@@ -28,9 +30,9 @@ test "gaps are listed until they're filled" {
 test "a rejected entry leaves its number as a gap" {
   with_server(() => {
     (eu, first) = (new_node("eu"), honest_chain(1)[0])
-    expect post(eu, Entry { ..copy first, prev_hash: "f".repeat(64) }).status() == 409
-    expect gaps(eu) == "1-1"
-    expect post(eu, first).status() == 200 and gaps(eu) == ""
+    expect post(eu, mislinked(first)).status() == 409
+    expect listed_gaps(eu) == "1-1"
+    expect post(eu, first).status() == 200 and listed_gaps(eu) == ""
   })
 }
 

@@ -3,31 +3,24 @@ import tasks
 import server/scenarios { Reply, TestClient, anonymous, start }
 import server/test_db
 import ./entry { Entry }
-import ./search
-import ./scenes { admin, damage, honest_chain, new_auditor, new_node, post, try_sql, with_server }
+import ./testing/damaging { damage, damaged_contents, drop_constraints, rewrite }
+import ./testing/direct { all_rows, insert_waiting, try_sql }
+import ./testing/reports { findings, try_check }
+import ./testing/requests { post, sheet_rows }
+import ./testing/samples { honest_chain }
+import ./testing/scenes { admin, fake_keys, new_auditor, new_node, with_server }
 
 with scenarios
-with Keys, keys.KeyChecks = scenes.fake_keys()
-
-fn try_check(client: TestClient, noted: [Head] = []) -> Reply {
-  client.post(
-    "/checks",
-    if noted.is_empty() { "\{}" } else { json.object().put("noted", noted).finish() },
-  )
-}
+with Keys, keys.KeyChecks = fake_keys()
 
 // Every check in these tests is also shown to leave the chain as it was.
 fn run(client: TestClient, noted: [Head] = []) -> Reply {
-  before = ledger.all_rows()
+  before = all_rows()
   report = try_check(client, noted)
-  expect report.status() == 201 and ledger.all_rows() == before
+  expect report.status() == 201 and all_rows() == before
   expect report.text_at("verdict")
     == if report.int_at("findings.size") == 0 { "unbroken" } else { "broken" }
   report
-}
-
-pub fn findings(report: Reply) -> Text {
-  audit.describe(json.decode<List<Finding>>(report.json_at("findings")))
 }
 
 fn read_again(client: TestClient, report: Reply) -> Reply {
@@ -41,7 +34,7 @@ fn head_at(entries: [Entry], seq: Size) -> Head { Head { seq, hash: entries[seq 
 fn with_chain(size: Size, scene: fn(TestClient, TestClient, [Entry])) {
   with_server(() => {
     (ann, eu, entries) = (new_auditor("ann"), new_node("eu"), honest_chain(size + 4))
-    ledger.insert_waiting(entries[1..size])
+    insert_waiting(entries[1..size])
     expect post(eu, entries[0]).int_at("head.seq") == size
     scene(ann, eu, entries)
   })
@@ -92,7 +85,7 @@ test "a check finds an old entry that's altered, which stops neither startup nor
     expect broken.json_at("findings") == `[{"seq":300,"kind":"altered"}]`
 
     // Each has the entry's status second, and `intact` last.
-    rows = search.sheet_rows(ann, "")
+    rows = sheet_rows(ann, "")
     expect rows.size == 1 + 1_500
     for seq in 1..=1_500 {
       expect rows[seq][1] == "verified" and rows[seq].last() == "{seq != 300}"
@@ -113,7 +106,7 @@ test "a check finds an old entry that's altered, which stops neither startup nor
 test "a changed hash unlinks the next entry" {
   set_time_limit(2m)
   with_chain(1_500, (ann, _, entries) => {
-    ledger.rewrite(Entry { ..copy entries[299], actor: "mallory" })
+    rewrite(Entry { ..copy entries[299], actor: "mallory" })
     damage("update entry set hash = repeat('f', 64) where seq = 400")
     expect findings(run(ann)) == "unlinked 301, altered 400, unlinked 401"
   })
@@ -240,7 +233,7 @@ test "a forged head that was once called unbroken still differs when the true en
   with_chain(5, (ann, eu, entries) => {
     rewrite_from(3, entries[..5])
     expect findings(run(ann)) == ""
-    for restored in entries[2..5] { ledger.rewrite(restored) }
+    for restored in entries[2..5] { rewrite(restored) }
     damage("update head set hash = {entries[4].hash()}")
     expect findings(run(ann, [head_at(entries, 5)])) == "differs 5"
     expect post(eu, entries[5]).status() == 200 and findings(run(ann)) == "differs 5"
@@ -272,9 +265,9 @@ test "a tail that's cut off together with the head differs from an earlier repor
 }
 
 test "an entry is altered whichever of its contents is damaged, even if they can't be read" {
-  change = scenes.damaged_contents[each(0..scenes.damaged_contents.size)]
+  change = damaged_contents[each(0..damaged_contents.size)]
   with_chain(3, (ann, _, _) => {
-    scenes.drop_constraints()
+    drop_constraints()
     damage("update entry set {change} where seq = 2")
     expect findings(run(ann)) == "altered 2"
   })
@@ -299,7 +292,7 @@ test "damage to a number, a status or a hash is found" {
 
   (statement, expected) = cases[each(0..cases.size)]
   with_chain(3, (ann, _, _) => {
-    scenes.drop_constraints()
+    drop_constraints()
     damage(statement)
     expect findings(run(ann)) == expected
   })
@@ -308,8 +301,8 @@ test "damage to a number, a status or a hash is found" {
 test "a second verified entry for one number is stray, wherever a batch ends" {
   seq = each(ledger.batch_size - 1..=ledger.batch_size + 1)
   with_chain(ledger.batch_size + 2, (ann, _, entries) => {
-    scenes.drop_constraints()
-    ledger.insert_waiting([Entry { ..copy entries[seq - 1], actor: "mallory" }])
+    drop_constraints()
+    insert_waiting([Entry { ..copy entries[seq - 1], actor: "mallory" }])
     damage("update entry set status = 'verified'")
     expect findings(run(ann)) == "stray {seq}"
   })
@@ -373,7 +366,7 @@ test "a check isn't saved if another copy has saved a report since it began" {
 test "whatever fails during a check, its report is saved whole or not at all" {
   set_time_limit(5m)
   with_chain(3, (ann, _, _) => {
-    before = ledger.all_rows()
+    before = all_rows()
     reply = simulate(() => try_check(ann, [Head { seq: 2, hash: "f".repeat(64) }]))
 
     start([])
@@ -384,30 +377,25 @@ test "whatever fails during a check, its report is saved whole or not at all" {
       expect findings(report) == "differs 2" and report.int_at("head.seq") == 3
     }
 
-    expect ledger.all_rows() == before and findings(run(ann)) == ""
+    expect all_rows() == before and findings(run(ann)) == ""
   })
 }
 
 // Holds up a check for `time`, once it has read the head, and meanwhile calls `meanwhile`.
 fn held_up_check(client: TestClient, time: Duration, meanwhile: concurrent fn()) -> Reply {
-  with db.Pool = db.new_pool(), db.Db = test_db.of_scene() {
-    (_, reply, _) = tasks.all(
-      () => db.bulk_transaction(tx => {
-        _ = tx.execute_and_count(db.unchecked("lock table report"))
-        _ = Timer.sleep(1s + time)
-      }),
-      () => {
-        scenarios.wait(1s)
-        try_check(client)
-      },
-      () => {
-        scenarios.wait(2s)
-        meanwhile()
-      },
-    )
+  (_, reply, _) = tasks.all(
+    () => { expect try_sql("lock table report", held: 1s + time) },
+    () => {
+      scenarios.wait(1s)
+      try_check(client)
+    },
+    () => {
+      scenarios.wait(2s)
+      meanwhile()
+    },
+  )
 
-    reply
-  }
+  reply
 }
 
 test "a check may take up to 30 minutes, and meanwhile posts go on and other checks get 503" {

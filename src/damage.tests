@@ -4,19 +4,25 @@ import keys
 import sql
 import server/scenarios { TestClient, checkpoint, kill, start }
 import server/test_db
-import ./checks
 import ./entry { Entry }
 import ./ledger { Status }
-import ./search { shown }
-import ./scenes { above_ten, damage, gaps, is_conflict, post, true_entry, try_sql, with_waiting }
+import ./search
+import ./testing/damaging { allow_any_values, damage }
+import ./testing/direct { above_ten, all_rows, stored, try_sql }
+import ./testing/reports { findings, try_check }
+import ./testing/requests {
+  head_seq, is_conflict, listed_gaps, post, sheet_rows, shown, try_withdraw,
+}
+import ./testing/samples { true_entry }
+import ./testing/scenes { admin, fake_keys, new_node, with_server, with_waiting }
 
 with scenarios
-with Keys, keys.KeyChecks = scenes.fake_keys()
+with Keys, keys.KeyChecks = fake_keys()
 
 // Starts with entries 1 to 10 verified and these waiting, and then makes `change` to entry `seq`.
 fn with_damaged(waiting: [Size], seq: Size, change: Sql, scene: fn(TestClient, TestClient)) {
   with_waiting(waiting.map(true_entry), (boss, eu) => {
-    scenes.allow_any_values()
+    allow_any_values()
     damage("update entry set {change} where seq = {seq}")
     scene(boss, eu)
   })
@@ -33,7 +39,7 @@ test "a waiting entry with an unknown action doesn't stop the chain, and can be 
     expect page.text_at("items.11.status") == "waiting"
       and page.json_at("items.11.intact") == "true"
     start([])
-    expect gaps(eu) == "12-14"
+    expect listed_gaps(eu) == "12-14"
   })
 }
 
@@ -46,7 +52,7 @@ test "a waiting entry that can't be read is dropped, at startup or by a post" {
     if is_restarted {
       start([])
       expect since.was_logged("dropped entry 12")
-      expect gaps(eu) == "11-12" and above_ten() == "13 waiting"
+      expect listed_gaps(eu) == "11-12" and above_ten() == "13 waiting"
     }
 
     expect post(eu, true_entry(11)).status() == 200 and since.was_logged("dropped entry 12")
@@ -58,7 +64,7 @@ test "a waiting entry that can't be read is dropped, at startup or by a post" {
 test "a waiting rival that can't be read is kept as rejected once its number is taken" {
   change = unreadable[each(0..unreadable.size)]
   with_waiting([true_entry(12), Entry { ..true_entry(12), subject: "rival" }], (_, eu) => {
-    scenes.allow_any_values()
+    allow_any_values()
     damage("update entry set {change} where subject = 'rival'")
     expect post(eu, true_entry(11)).int_at("head.seq") == 12
     start([])
@@ -82,7 +88,7 @@ test "an entry with an unknown action can be rejected or withdrawn though the co
       """)
 
     expect not try_sql("update entry set action = 'pusx' where seq = 12 and subject <> 'rival'")
-    if is_withdrawn { expect scenes.withdraw(boss, rival).status() == 200 }
+    if is_withdrawn { expect try_withdraw(boss, rival).status() == 200 }
     expect post(eu, true_entry(11)).status() == 200
     expect above_ten()
       == "11 verified, 12 verified, 12 {if is_withdrawn { "withdrawn" } else { "rejected" }}"
@@ -110,8 +116,7 @@ test "entries above a head that was set back are still shown as verified" {
     }
 
     expect shown(boss, "status=waiting") == ""
-    expect checks.findings(boss.post("/checks", "\{}"))
-      == "stray 6, stray 7, stray 8, stray 9, stray 10"
+    expect findings(try_check(boss)) == "stray 6, stray 7, stray 8, stray 9, stray 10"
   })
 }
 
@@ -119,7 +124,7 @@ test "a verified entry whose number was raised is still shown as verified" {
   with_damaged([], 5, "seq = 500", (boss, _) => {
     expect shown(boss, "status=verified") == verified([1, 2, 3, 4, 6, 7, 8, 9, 10, 500])
     expect boss.get("/entries?status=verified").json_at("items.9.intact") == "false"
-    expect search.sheet_rows(boss, "status=verified")[10].last() == "false"
+    expect sheet_rows(boss, "status=verified")[10].last() == "false"
   })
 }
 
@@ -127,10 +132,10 @@ test "searches show every entry though one has an unknown status, and a check an
   with_damaged([12, 13], 5, "status = 'verifiec'", (boss, _) => {
     for query in ["", "node=eu"] {
       expect boss.get("/entries?{query}").int_at("items.size") == 12
-      expect search.sheet_rows(boss, query).size == 1 + 12
+      expect sheet_rows(boss, query).size == 1 + 12
     }
 
-    expect boss.post("/checks", "\{}").text_at("verdict") == "broken"
+    expect try_check(boss).text_at("verdict") == "broken"
     kill()
     ledger.expect_refusal_to_start("the head is at 10, but 9 entries are verified")
   })
@@ -141,8 +146,7 @@ test "a true entry is verified though its waiting copy has an unknown status" {
   with_damaged([12, 13], 12, "status = 'waitinf'", (boss, eu) => {
     if is_restarted { start([]) }
     for seq in [11, 12] { expect post(eu, true_entry(seq)).status() == 200 }
-    expect scenes.head_seq(eu) == 13
-      and boss.post("/checks", "\{}").text_at("verdict") == "unbroken"
+    expect head_seq(eu) == 13 and try_check(boss).text_at("verdict") == "unbroken"
     expect shown(boss, "status=verified") == verified(List.filled_by(13, at => at + 1))
   })
 }
@@ -161,15 +165,15 @@ test "an unknown status is shown as `unknown`, and the entry can't be withdrawn 
   with_unknown([12, 13], seq, (boss, eu) => {
     expect shown(boss, "status=unknown") == "{seq} unknown"
     expect boss.get("/entries?status=unknown").json_at("items.0.intact") == "true"
-    before = ledger.all_rows()
-    expect is_conflict(scenes.withdraw(boss, true_entry(seq)), "unknown")
+    before = all_rows()
+    expect is_conflict(try_withdraw(boss, true_entry(seq)), "unknown")
     expect is_conflict(post(eu, true_entry(seq)), "unknown")
     changes: [Sql] = ["status = 'waiting'", "status = 'withdrawn'", "actor = 'bo'"]
     for change in changes {
       expect not try_sql("update entry set {change} where seq = {seq}")
     }
 
-    expect not try_sql("delete from entry where seq = {seq}") and ledger.all_rows() == before
+    expect not try_sql("delete from entry where seq = {seq}") and all_rows() == before
   })
 }
 
@@ -177,7 +181,7 @@ test "an entry with an unknown status isn't counted as waiting, judged or droppe
   rival = Entry { ..true_entry(12), actor: "bo" }
   with_unknown([12], 12, (boss, eu) => {
     start([])
-    expect gaps(eu) == "11-12" and boss.post("/checks", "\{}").int_at("waiting") == 0
+    expect listed_gaps(eu) == "11-12" and try_check(boss).int_at("waiting") == 0
     expect post(eu, true_entry(11)).int_at("head.seq") == 11
     expect post(eu, rival).status() == 200 and is_conflict(post(eu, true_entry(12)), "unknown")
     start([])
@@ -189,9 +193,9 @@ test "a waiting entry whose status is damaged to `rejected` is taken at its word
   with_damaged([12], 12, "status = 'rejected'", (boss, eu) => {
     expect post(eu, true_entry(11)).status() == 200
     expect is_conflict(post(eu, true_entry(12)), "rejected")
-    expect is_conflict(scenes.withdraw(boss, true_entry(12)), "rejected")
+    expect is_conflict(try_withdraw(boss, true_entry(12)), "rejected")
     start([])
-    expect scenes.head_seq(eu) == 11 and gaps(eu) == "12-12"
+    expect head_seq(eu) == 11 and listed_gaps(eu) == "12-12"
   })
 }
 
@@ -200,11 +204,11 @@ test "a waiting entry whose number is null is shown last as 0, and waits for goo
     start([])
     expect shown(boss, "").ends_with("10 verified, 13 waiting, 0 waiting")
     expect boss.get("/entries").json_at("items.11.intact") == "false"
-    expect search.sheet_rows(boss, "")[12].last() == "false"
+    expect sheet_rows(boss, "")[12].last() == "false"
 
     for seq in [11, 12] { expect post(eu, true_entry(seq)).status() == 200 }
-    expect scenes.head_seq(eu) == 13
-    report = boss.post("/checks", "\{}")
+    expect head_seq(eu) == 13
+    report = try_check(boss)
     expect report.text_at("verdict") == "unbroken"
     expect report.int_at("gaps") == 0 and report.int_at("waiting") == 1
   })
@@ -217,29 +221,29 @@ test "a text that's null is left out of a search, and is empty in a spreadsheet"
       and page.json_at("items.4.intact") == "false"
     expect not page.json_at("items.4").contains(`"actor"`)
 
-    rows = search.sheet_rows(boss, "")
+    rows = sheet_rows(boss, "")
     expect rows[0][5] == "actor" and rows[5][5] == "" and rows[5].last() == "false"
   })
 }
 
 test "if the status of the head's own entry is unknown, a post gets 500 and stores nothing" {
   with_damaged([], 10, "status = 'verifiec'", (boss, eu) => {
-    before = ledger.all_rows()
-    expect post(eu, true_entry(11)).status() == 500 and ledger.all_rows() == before
+    before = all_rows()
+    expect post(eu, true_entry(11)).status() == 500 and all_rows() == before
     expect shown(boss, "status=unknown") == "10 unknown"
     expect boss.get("/entries?status=unknown").json_at("items.0.intact") == "true"
-    expect checks.findings(boss.post("/checks", "\{}")) == "missing 10-10, wrong_head 10"
+    expect findings(try_check(boss)) == "missing 10-10, wrong_head 10"
   })
 }
 
 test "a withdrawn entry's gap stays gone if its status is damaged" {
   with_waiting([true_entry(12), true_entry(15)], (boss, eu) => {
-    expect scenes.withdraw(boss, true_entry(15)).status() == 200
-    scenes.allow_any_values()
+    expect try_withdraw(boss, true_entry(15)).status() == 200
+    allow_any_values()
     damage("update entry set status = 'withdrawm' where seq = 15")
     start([])
-    expect gaps(eu) == "11-11"
-    expect scenes.withdraw(boss, true_entry(12)).status() == 200 and gaps(eu) == ""
+    expect listed_gaps(eu) == "11-11"
+    expect try_withdraw(boss, true_entry(12)).status() == 200 and listed_gaps(eu) == ""
   })
 }
 
@@ -287,7 +291,7 @@ fn every_damage() -> List<(Literal, Sql)> {
 fn any_damage() -> (Literal, Sql) { every_damage()[each(0..every_damage().size)] }
 
 test "damage is tried in each of an entry's columns, apart from its key" {
-  scenes.with_server(() => {
+  with_server(() => {
     for row in test_db.rows("""
       select column_name::text from information_schema.columns
       where table_name = 'entry' and column_name <> 'id'
@@ -304,7 +308,7 @@ test "no damage to a waiting entry keeps the service from starting, or a true en
     if is_restarted { start([]) }
     for seq in [11, 12] { expect post(eu, true_entry(seq)).status() == 200 }
     start([])
-    report = boss.post("/checks", "\{}")
+    report = try_check(boss)
     expect report.text_at("verdict") == "unbroken" and report.int_at("gaps") == 0
     expect report.text_at("head.hash") == true_entry(13).hash()
   })
@@ -315,26 +319,26 @@ test "whatever the damage to a verified entry, startup changes nothing" {
   (column, change) = any_damage()
   with_damaged([12], 5, change, (_, _) => {
     kill()
-    (before, since) = (ledger.all_rows(), checkpoint())
+    (before, since) = (all_rows(), checkpoint())
     start([])
     is_harmless = column is "received_at" | "withdrawal" | "prior_status"
-    expect since.exit_codes().has(1) != is_harmless and ledger.all_rows() == before
+    expect since.exit_codes().has(1) != is_harmless and all_rows() == before
   })
 }
 
 // Leaves entries of every kind, each with a subject of its own. Entry 3 was withdrawn and brought
 // back.
 fn with_every_status(scene: fn(TestClient, TestClient)) {
-  scenes.with_server(() => {
-    (boss, eu) = (scenes.admin(), scenes.new_node("eu"))
+  with_server(() => {
+    (boss, eu) = (admin(), new_node("eu"))
     for seq in [1, 3, 4, 5, 6, 7] { _ = post(eu, true_entry(seq)) }
-    for seq in [3, 4] { _ = scenes.withdraw(boss, true_entry(seq)) }
+    for seq in [3, 4] { _ = try_withdraw(boss, true_entry(seq)) }
     for seq in [2, 3] { _ = post(eu, true_entry(seq)) }
     for seq in [3, 5] {
       _ = post(eu, Entry { ..true_entry(seq), subject: "rival@{seq}" })
     }
 
-    expect scenes.stored()
+    expect stored()
       == "1 verified, 2 verified, 3 verified, 3 rejected, 4 withdrawn, 5 waiting, 5 waiting, 6 waiting, 7 waiting"
     scene(boss, eu)
   })
@@ -364,11 +368,11 @@ test "wherever the head or an entry is moved, a download shows the statuses that
   wanted = if each(true, false) { some(each(Status.all)) } else { none }
   with_every_status((boss, eu) => {
     damage(statement)
-    expected = having(wanted, scenes.stored())
+    expected = having(wanted, stored())
     expect shown(boss, "status={wanted?.name else ""}") == expected
 
     later = search.later_page(wanted, () => {
-      _ = scenes.withdraw(boss, true_entry(6))
+      _ = try_withdraw(boss, true_entry(6))
       for seq in [4, 6, 8] { _ = post(eu, true_entry(seq)) }
     })
 
@@ -390,7 +394,7 @@ test "whatever the damage, searches and spreadsheets show each entry once, and u
   set_time_limit(5m)
   change = any_damage().1
   with_every_status((boss, _) => {
-    scenes.allow_any_values()
+    allow_any_values()
     damage("update entry set {change} where (seq in (2, 4, 6) or subject = 'rival@3')")
     hashes = test_db.rows("select hash from entry").map(row => copy row[0] else "").sorted()
     expect hashes_found(boss, "limit=2").sorted() == hashes

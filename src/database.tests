@@ -3,11 +3,13 @@ import sql
 import server/scenarios
 import server/test_db
 import ./entry { Entry }
-import ./ledger { insert_waiting }
-import ./scenes { head_seq, honest_chain, new_node, post, stored, try_sql, with_server }
+import ./testing/direct { insert_waiting, stored, try_sql }
+import ./testing/requests { head_seq, post }
+import ./testing/samples { honest_chain, mislinked }
+import ./testing/scenes { fake_keys, new_node, with_server }
 
 with scenarios
-with Keys, keys.KeyChecks = scenes.fake_keys()
+with Keys, keys.KeyChecks = fake_keys()
 
 const schema_page: Str = embed "../SCHEMA.md"
 
@@ -106,7 +108,7 @@ test "the database refuses a verified entry that doesn't hold the hash of the on
   with_server(() => {
     _ = new_node("eu")
     var entries = honest_chain(seq)
-    entries[seq - 1].prev_hash = "f".repeat(64)
+    entries[seq - 1] = mislinked(entries[seq - 1])
     insert_waiting(entries)
     expect not try_verifying(up_to: seq, head_at: seq)
     expect try_sql(

@@ -1,12 +1,13 @@
 import keys
 import time
 import server/scenarios { anonymous, start }
-import ./scenes {
-  admin, body_of, head_seq, honest_chain, new_auditor, new_node, post, stored, with_server,
-}
+import ./testing/direct { stored }
+import ./testing/requests { body_of, head_seq, post }
+import ./testing/samples { honest_chain, mislinked }
+import ./testing/scenes { admin, fake_keys, new_auditor, new_node, with_server }
 
 with scenarios
-with Keys, keys.KeyChecks = scenes.fake_keys()
+with Keys, keys.KeyChecks = fake_keys()
 
 test "entries beyond a gap wait, and join the chain when it's filled" {
   with_server(() => {
@@ -37,7 +38,7 @@ test "posting an entry again changes nothing, and says where it stands" {
 test "a wrong link is kept as rejected, and the right entry takes its place" {
   with_server(() => {
     (eu, entries) = (new_node("eu"), honest_chain(3))
-    wrong = entries.map(right => Entry { ..copy right, prev_hash: "f".repeat(64) })
+    wrong = entries.map(mislinked)
     refusal = post(eu, wrong[0])
     expect refusal.status() == 409 and refusal.text_at("code") == "rejected"
     expect post(eu, wrong[1]).status() == 202 and post(eu, entries[2]).status() == 202

@@ -1,37 +1,14 @@
 import keys
 import server/scenarios { checkpoint, kill, start }
 import server/test_db
-import ./scenes {
-  damage, head_seq, honest_chain, new_auditor, new_node, post, stored, try_sql, with_server,
-}
+import ./testing/damaging { damage, rewrite }
+import ./testing/direct { all_rows, insert_waiting, stored }
+import ./testing/requests { head_seq, listed_gaps, post }
+import ./testing/samples { honest_chain, mislinked }
+import ./testing/scenes { fake_keys, new_auditor, new_node, with_server }
 
 with scenarios
-with Keys, keys.KeyChecks = scenes.fake_keys()
-
-// Stores entries as if their posts had been cut off before they were judged.
-pub fn insert_waiting(entries: [Entry]) {
-  with db.Pool = db.new_pool(), db.Db = test_db.of_scene() {
-    rows = entries.map(unjudged)
-    _ = db.transaction(tx => tx.insert_all(Entries.rows(), rows))
-  }
-}
-
-data Unjudged is Row {
-  seq: Size,
-  prev_hash: Text,
-  node: Text,
-  action: Action,
-  actor: Text,
-  subject: Text,
-  details: Text,
-  occurred_at: Moment,
-  hash: Text,
-}
-
-fn unjudged(sent: Entry) -> Unjudged {
-  Entry { seq, prev_hash, node, action, actor, subject, details, occurred_at } = sent
-  Unjudged { seq, prev_hash, node, action, actor, subject, details, occurred_at, hash: sent.hash() }
-}
+with Keys, keys.KeyChecks = fake_keys()
 
 test "recovery drops only the damaged entries, and lists them as gaps" {
   with_server(() => {
@@ -45,9 +22,9 @@ test "recovery drops only the damaged entries, and lists them as gaps" {
 
     expect stored() == "1 verified, 2 verified, 4 waiting, 6 waiting"
     expect since.was_logged("dropped entry 5") and since.was_logged("dropped entry 7")
-    expect head_seq(eu) == 2 and scenes.gaps(eu) == "3-3, 5-5, 7-7"
+    expect head_seq(eu) == 2 and listed_gaps(eu) == "3-3, 5-5, 7-7"
     for seq in [7, 5, 3] { _ = post(eu, entries[seq - 1]) }
-    expect head_seq(eu) == 7 and scenes.gaps(eu) == ""
+    expect head_seq(eu) == 7 and listed_gaps(eu) == ""
   })
 }
 
@@ -60,7 +37,7 @@ test "recovery moves the head over whole entries, and rechecks those far beyond 
     damage("update entry set actor = 'a' where seq in ({near}, {far})")
     start([])
 
-    expect head_seq(eu) == near - 1 and scenes.gaps(eu) == "{near}-{near}, {far}-{far}"
+    expect head_seq(eu) == near - 1 and listed_gaps(eu) == "{near}-{near}, {far}-{far}"
     expect post(eu, entries[near - 1]).int_at("head.seq") == far - 1
   })
 }
@@ -71,7 +48,7 @@ test "an entry whose number was damaged is a gap at its true number alone" {
     _ = post(eu, honest_chain(2)[1])
     damage("update entry set seq = 9000")
     start([])
-    expect stored() == "" and scenes.gaps(eu) == "1-2"
+    expect stored() == "" and listed_gaps(eu) == "1-2"
   })
 }
 
@@ -81,9 +58,9 @@ test "a number that's damaged while the server runs makes no false gap" {
     (eu, entries) = (new_node("eu"), honest_chain(7))
     for seq in [1, 2, 3, 5] { _ = post(eu, entries[seq - 1]) }
     damage("update entry set seq = {damaged_seq} where seq = 5")
-    expect post(eu, entries[6]).status() == 202 and scenes.gaps(eu) == "4-6"
+    expect post(eu, entries[6]).status() == 202 and listed_gaps(eu) == "4-6"
     start([])
-    expect scenes.gaps(eu) == "4-6"
+    expect listed_gaps(eu) == "4-6"
   })
 }
 
@@ -92,7 +69,7 @@ test "an entry that's damaged while it waits never joins the chain" {
     (eu, entries) = (new_node("eu"), honest_chain(3))
     for at in [1, 2] { _ = post(eu, entries[at]) }
     damage("update entry set actor = 'mallory' where seq = 2")
-    expect post(eu, entries[0]).int_at("head.seq") == 1 and scenes.gaps(eu) == "2-2"
+    expect post(eu, entries[0]).int_at("head.seq") == 1 and listed_gaps(eu) == "2-2"
     expect post(eu, entries[1]).int_at("head.seq") == 3
   })
 }
@@ -216,27 +193,11 @@ test "the first to arrive wins a number, wherever a batch ends among its rivals"
   })
 }
 
-// Every row of the chain's tables, with all of its columns.
-pub fn all_rows() -> List<List<Text?>> {
-  test_db.rows("""
-    select entry::text from entry union all select head::text from head
-    union all select received::text from received order by 1
-    """)
-}
-
 pub fn expect_refusal_to_start(reason: Str) {
   (before, since) = (all_rows(), checkpoint())
   start([])
   expect since.exit_codes() == [1] and since.was_logged(reason)
   expect all_rows() == before
-}
-
-// Changes an entry together with its stored hash, so that it looks intact.
-pub fn rewrite(forged: Entry) {
-  damage("""
-    update entry set actor = {forged.actor}, prev_hash = {forged.prev_hash}, hash = {forged.hash()}
-    where seq = {forged.seq}
-    """)
 }
 
 test "if the head or the chain under it is damaged, the server doesn't start, and changes nothing" {
@@ -281,7 +242,7 @@ test "a chain that doesn't begin with the hash of zeros stops the server from st
   is_empty = each(true, false)
   with_server(() => {
     first = honest_chain(1)[0]
-    forged = Entry { ..copy first, prev_hash: "f".repeat(64) }
+    forged = mislinked(first)
     if is_empty {
       damage("update head set hash = {forged.prev_hash}")
     } else {
@@ -324,7 +285,7 @@ test "if the head's hash is damaged while the server runs, the next entry isn't 
     _ = post(eu, entries[0])
     damage("update head set hash = repeat('f', 64)")
     expect post(eu, entries[1]).status() == 500 and stored() == "1 verified"
-    expect post(eu, Entry { ..copy entries[1], prev_hash: "f".repeat(64) }).status() == 500
+    expect post(eu, mislinked(entries[1])).status() == 500
 
     damage("update head set hash = {entries[0].hash()}")
     expect post(eu, entries[1]).status() == 200 and stored() == "1 verified, 2 verified"
@@ -337,6 +298,6 @@ test "recovery restores a highest number that was damaged to a lower one" {
     _ = post(eu, honest_chain(3)[2])
     damage("update head set highest_seq = 0")
     start([])
-    expect scenes.gaps(eu) == "1-2"
+    expect listed_gaps(eu) == "1-2"
   })
 }

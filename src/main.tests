@@ -1,13 +1,16 @@
 import keys
 import tasks
 import server/scenarios { anonymous, kill, start }
-import ./entry { Entry }
-import ./scenes {
-  admin, gaps, head_seq, honest_chain, new_node, post, stored, try_login, with_server,
+import ./testing/damaging { damage }
+import ./testing/direct { insert_waiting, stored }
+import ./testing/requests { head_seq, listed_gaps, post }
+import ./testing/samples { honest_chain, mislinked }
+import ./testing/scenes {
+  admin, admin_password, fake_keys, log_in, new_node, try_login, with_server, with_waiting,
 }
 
 with scenarios
-with Keys, keys.KeyChecks = scenes.fake_keys()
+with Keys, keys.KeyChecks = fake_keys()
 
 test "an empty chain's head is number 0, and only those who have logged in see it" {
   with_server(() => {
@@ -66,13 +69,13 @@ test "the head and the gaps match a model, whatever is posted in whatever order"
         }
         :wrong_link(at) => {
           _ = model.wrong.add(at + 1)
-          wrong = Entry { ..copy entries[at], prev_hash: "f".repeat(64) }
+          wrong = mislinked(entries[at])
           expect post(eu, wrong).status() == if at <= model.head() { 409 } else { 202 }
         }
         :restart => start([])
       }
 
-      expect head_seq(eu) == model.head() and gaps(eu) == model.gaps()
+      expect head_seq(eu) == model.head() and listed_gaps(eu) == model.gaps()
     }
   })
 }
@@ -109,7 +112,7 @@ test "whatever fails as a gap is filled, the head matches what's stored, and a r
     if reply.end is :status(200) or head_seq(eu) > 0 {
       expect head_seq(eu) == 3 and stored() == "1 verified, 2 verified, 3 verified"
     } else {
-      expect gaps(eu) == "1-1" and stored() == "2 waiting, 3 waiting"
+      expect listed_gaps(eu) == "1-1" and stored() == "2 waiting, 3 waiting"
     }
 
     expect post(eu, entries[0]).int_at("head.seq") == 3
@@ -121,7 +124,7 @@ test "an entry that arrives as the gap before it is filled isn't left waiting" {
   with_server(() => {
     (eu, entries) = (new_node("eu"), honest_chain(3))
     _ = post(eu, entries[1])
-    scenes.damage("update entry set actor = 'mallory'")
+    damage("update entry set actor = 'mallory'")
     statuses = simulate(only: [], () => tasks.map_index(3, at => post(eu, entries[at]).status()))
     expect statuses[0] == 200 and statuses.all(status => status is 200 | 202)
     expect head_seq(eu) == 3 and stored() == "1 verified, 2 verified, 3 verified"
@@ -134,8 +137,8 @@ test "whatever fails during recovery, it's done whole or not at all" {
     (eu, entries) = (new_node("eu"), honest_chain(4))
     _ = post(eu, entries[0])
     kill()
-    ledger.insert_waiting(entries[1..])
-    scenes.damage("update entry set actor = 'mallory' where seq = 3")
+    insert_waiting(entries[1..])
+    damage("update entry set actor = 'mallory' where seq = 3")
     recovered = "1 verified, 2 verified, 4 waiting"
     simulate(() => {
       start([])
@@ -143,7 +146,7 @@ test "whatever fails during recovery, it's done whole or not at all" {
     })
 
     start([])
-    expect stored() == recovered and head_seq(eu) == 2 and gaps(eu) == "3-3"
+    expect stored() == recovered and head_seq(eu) == 2 and listed_gaps(eu) == "3-3"
   })
 }
 
@@ -151,15 +154,15 @@ test "changing ADMIN_PASSWORD doesn't reset the admin's password" {
   with_server(() => {
     start(["ADMIN_PASSWORD=another long secret"])
     expect try_login("admin", "another long secret").status() == 401
-    expect try_login("admin", scenes.admin_password).status() == 200
+    expect try_login("admin", admin_password).status() == 200
   })
 }
 
 test "a new ADMIN_NAME adds a second admin, and neither is listed as an auditor" {
-  scenes.with_waiting([], (_, _) => {
+  with_waiting([], (_, _) => {
     start(["ADMIN_NAME=second"])
     for name in ["admin", "second"] {
-      boss = scenes.log_in(name, scenes.admin_password)
+      boss = log_in(name, admin_password)
       expect boss.post("/nodes", "\{\"name\":\"node-of-{name}\"}").status() == 201
       expect boss.get("/auditors").json_at("items") == "[]"
     }

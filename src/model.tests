@@ -5,10 +5,13 @@ import random
 import server/scenarios { kill, start }
 import server/test_db
 import ./entry { Entry }
-import ./scenes { damage, gaps, honest_chain, new_node, post, with_server }
+import ./testing/damaging { allow_any_values, damage }
+import ./testing/requests { head_seq, listed_gaps, post, try_withdraw }
+import ./testing/samples { honest_chain, mislinked }
+import ./testing/scenes { admin, fake_keys, new_node, with_server }
 
 with scenarios
-with Keys, keys.KeyChecks = scenes.fake_keys()
+with Keys, keys.KeyChecks = fake_keys()
 
 type Node = eu | us
 type Fault = actor | prev_hash | time | hash | action | details | status
@@ -164,18 +167,18 @@ fn Model.damage(edit self, choice: u8, fault: Fault) {
 
 // Takes each step on both the server and the model, and returns the model.
 fn compare(steps: [Step]) -> Model {
-  (boss, eu, us) = (scenes.admin(), new_node("eu"), new_node("us"))
-  scenes.allow_any_values()
+  (boss, eu, us) = (admin(), new_node("eu"), new_node("us"))
+  allow_any_values()
   var model = Model {}
   for step in steps {
     var new: Entry? = none
     match step {
       :next(sender) => new = model.fork(1, sender, sender)
       :ahead(count, sender, earlier_sender) => new = model.fork(count, sender, earlier_sender)
-      :wrong_link(count) => new = Entry { ..model.fork(count, :eu, :eu), prev_hash: "f".repeat(64) }
+      :wrong_link(count) => new = mislinked(model.fork(count, :eu, :eu))
       :again(choice) => new = model.recently_sent(choice)
       :withdraw(choice) => if model.recently_sent(choice) is some(mistaken) {
-        expect scenes.withdraw(boss, mistaken).status() == model.withdraw(mistaken)
+        expect try_withdraw(boss, mistaken).status() == model.withdraw(mistaken)
       }
       :damage(choice, fault) => model.damage(choice, fault)
       :restart => {
@@ -191,7 +194,7 @@ fn compare(steps: [Step]) -> Model {
 
     head = us.get("/head")
     expect head.int_at("seq") == model.head_seq() and head.text_at("hash") == model.head_hash()
-    expect gaps(eu) == model.gaps()
+    expect listed_gaps(eu) == model.gaps()
     expect test_db.rows("select seq || ' ' || hash || ' ' || status from entry order by id")
         .map(row => copy row[0] else "null")
       == model.held.map(held => "{held.seq} {held.hash} {held.status}")

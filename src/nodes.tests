@@ -1,9 +1,11 @@
 import keys
 import server/scenarios
-import ./scenes { admin, ask_for_key, new_auditor, new_node, with_key, with_server }
+import ./testing/scenes {
+  admin, ask_for_key, fake_keys, new_auditor, new_node, with_key, with_server,
+}
 
 with scenarios
-with Keys, keys.KeyChecks = scenes.fake_keys()
+with Keys, keys.KeyChecks = fake_keys()
 
 expect ["eu-1", "7", "mirror_2.example", "a".repeat(100)].all(name => is_node_name(name))
 

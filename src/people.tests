@@ -1,9 +1,9 @@
 import keys
 import server/scenarios
-import ./scenes { new_auditor, admin, try_login, with_server }
+import ./testing/scenes { admin, fake_keys, new_auditor, try_login, with_server }
 
 with scenarios
-with Keys, keys.KeyChecks = scenes.fake_keys()
+with Keys, keys.KeyChecks = fake_keys()
 
 test "only the admin adds, lists and removes auditors" {
   with_server(() => {

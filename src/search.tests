@@ -3,10 +3,14 @@ import keys
 import server/scenarios { TestClient, anonymous }
 import server/test_db
 import ./entry { Entry }
-import ./scenes { honest_chain, new_auditor, new_node, post, with_server }
+import ./testing/damaging { damage, damaged_contents, drop_constraints }
+import ./testing/direct { insert_waiting }
+import ./testing/requests { post, sheet_rows, try_withdraw }
+import ./testing/samples { honest_chain, mislinked, true_entry }
+import ./testing/scenes { admin, fake_keys, new_auditor, new_node, with_server, with_waiting }
 
 with scenarios
-with Keys, keys.KeyChecks = scenes.fake_keys()
+with Keys, keys.KeyChecks = fake_keys()
 
 // Posts five entries, last first. The fifth waits, since its number is 6.
 fn post_sample() {
@@ -71,7 +75,7 @@ test "results come in pages, and show all that's needed to check a hash" {
 test "entries with one number are listed in order of arrival, across pages" {
   with_server(() => {
     (eu, ann, first) = (new_node("eu"), new_auditor("ann"), honest_chain(1)[0])
-    _ = post(eu, Entry { ..copy first, actor: "cy", prev_hash: "f".repeat(64) })
+    _ = post(eu, mislinked(Entry { ..copy first, actor: "cy" }))
     _ = post(eu, first)
     _ = post(eu, Entry { ..copy first, actor: "bo" })
     page = ann.get("/entries?limit=2")
@@ -88,13 +92,6 @@ test "neither a stranger nor a node can search" {
       expect client.get("/entries").status() == 401 and client.get("/entries.csv").status() == 401
     }
   })
-}
-
-pub fn sheet_rows(client: TestClient, query: Str) -> List<List<Text>> {
-  reply = client.get("/entries.csv?{query}")
-  expect reply.status() == 200 and reply.header("content-type") == sheets.content_type
-  expect reply.header("content-disposition").contains("entries.csv")
-  csv.rows(reply.body.strip_prefix("\u{feff}") else panic("Excel needs a byte-order mark"), ',')
 }
 
 test "a search downloads as a spreadsheet" {
@@ -128,7 +125,7 @@ test "a misspelled filter gets 400, which names it" {
     ("abe=2&zed=1", "abe"),
   ]
 
-  scenes.with_waiting([], (boss, _) => {
+  with_waiting([], (boss, _) => {
     for path in search_paths {
       for (query, name) in cases {
         refusal = boss.get("{path}?{query}")
@@ -161,7 +158,7 @@ test "any parameter but the seven is refused by name, whatever its value and wha
   }
 
   with_server(() => {
-    boss = scenes.admin()
+    boss = admin()
     for name in names.filter(other => not known_names.has(other)) {
       sent = name.percent_encode()
       for query in ["{sent}=", "node=eu&{sent}=us&limit=3", "action=pull&{sent}=1&{sent}"] {
@@ -176,7 +173,7 @@ test "any parameter but the seven is refused by name, whatever its value and wha
 }
 
 test "the known parameters work, also when they're empty" {
-  scenes.with_waiting([], (boss, _) => {
+  with_waiting([], (boss, _) => {
     for (query, size) in [
       ("node=", 10),
       ("node=&action=&status=&from=&to=&after=&", 10),
@@ -194,23 +191,10 @@ test "the known parameters work, also when they're empty" {
 }
 
 test "a search refuses an empty limit, and a spreadsheet ignores it" {
-  scenes.with_waiting([], (boss, _) => {
+  with_waiting([], (boss, _) => {
     expect boss.get("/entries?limit=").status() == 400
     expect sheet_rows(boss, "limit=").size == 1 + 10
   })
-}
-
-// Each entry's number and status, as in "1 verified, 3 waiting", on which the search and the
-// spreadsheet have to agree.
-pub fn shown(client: TestClient, query: Str) -> Text {
-  page = client.get("/entries?{query}")
-  listed = List.filled_by(page.int_at("items.size"), at => {
-    "{page.int_at("items.{at}.seq")} {page.text_at("items.{at}.status")}"
-  })
-
-  expect sheet_rows(client, query)[1..].map(cells => "{csv.unescape_formula(cells[0])} {cells[1]}")
-    == listed
-  listed.join(", ")
 }
 
 // The column `intact`, which the search and the spreadsheet have to agree on.
@@ -236,19 +220,19 @@ test "a damaged entry is shown as not intact, whatever its status" {
     }
 
     expect intact_column(ann) == "true true true"
-    scenes.damage("update entry set subject = 'zlib' where status = {status}")
+    damage("update entry set subject = 'zlib' where status = {status}")
     expect intact_column(ann) == expected
     expect found(ann, "status={status}").size == 1
   })
 }
 
 test "damage to any of an entry's contents is shown, even if they can't be read" {
-  change = scenes.damaged_contents[each(0..scenes.damaged_contents.size)]
+  change = damaged_contents[each(0..damaged_contents.size)]
   with_server(() => {
     (eu, ann) = (new_node("eu"), new_auditor("ann"))
     for sent in honest_chain(2) { _ = post(eu, sent) }
-    scenes.drop_constraints()
-    scenes.damage("update entry set {change} where seq = 1")
+    drop_constraints()
+    damage("update entry set {change} where seq = 1")
     expect intact_column(ann) == "false true"
   })
 }
@@ -263,8 +247,8 @@ test "an entry's text can't run as a formula, or break out of its cell" {
 }
 
 test "a spreadsheet may put a quote inside a cell, but a search gives the text exactly" {
-  scoped = Entry { ..scenes.true_entry(11), actor: "ann,@team", subject: "@acme/ui@1.0.0" }
-  scenes.with_waiting([], (boss, eu) => {
+  scoped = Entry { ..true_entry(11), actor: "ann,@team", subject: "@acme/ui@1.0.0" }
+  with_waiting([], (boss, eu) => {
     expect post(eu, scoped).status() == 200
     page = boss.get("/entries")
     expect page.text_at("items.10.actor") == "ann,@team"
@@ -299,9 +283,7 @@ test "a download's later pages show the moment at which it began" {
   with_server(() => {
     (eu, entries) = (new_node("eu"), honest_chain(4))
     for at in [0, 2] { _ = post(eu, entries[at]) }
-    for at in [1, 2] {
-      _ = post(eu, Entry { ..copy entries[at], prev_hash: "f".repeat(64) })
-    }
+    for at in [1, 2] { _ = post(eu, mislinked(entries[at])) }
 
     later = later_page(status, () => {
       for at in [1, 3] { expect post(eu, entries[at]).status() == 200 }
@@ -323,16 +305,14 @@ test "a download's later pages ignore entries being withdrawn and brought back m
 
   (status, expected) = cases[each(0..cases.size)]
   with_server(() => {
-    (boss, eu, entries) = (scenes.admin(), new_node("eu"), honest_chain(7))
+    (boss, eu, entries) = (admin(), new_node("eu"), honest_chain(7))
     for sent in entries[1..] { expect post(eu, sent).status() == 202 }
-    for seq in [2, 3, 4, 7] {
-      expect scenes.withdraw(boss, entries[seq - 1]).status() == 200
-    }
+    for seq in [2, 3, 4, 7] { expect try_withdraw(boss, entries[seq - 1]).status() == 200 }
 
     for sent in entries[..2] { expect post(eu, sent).status() == 200 }
 
     later = later_page(status, () => {
-      for sent in entries[4..6] { expect scenes.withdraw(boss, sent).status() == 200 }
+      for sent in entries[4..6] { expect try_withdraw(boss, sent).status() == 200 }
       for sent in entries[2..5] { expect post(eu, sent).status() == 200 }
     })
 
@@ -354,7 +334,7 @@ test "a long run of the largest entries is verified, listed and downloaded, what
 
   with_server(() => {
     (eu, ann) = (new_node("eu"), new_auditor("ann"))
-    ledger.insert_waiting(entries[1..])
+    insert_waiting(entries[1..])
     expect post(eu, entries[0]).int_at("head.seq") == entries.size
     expect ann.get("/entries").text_at("items.199.details") == details
 

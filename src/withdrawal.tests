@@ -2,70 +2,71 @@
 import keys
 import sql
 import tasks
-import server/db
 import server/scenarios { TestClient, anonymous, start }
 import server/test_db
 import ./database
 import ./entry { Entry }
-import ./ledger
 import ./main
-import ./search
-import ./scenes {
-  above_ten, admin, damage, gaps, honest_chain, is_conflict, new_auditor, new_node, post, stored,
-  true_entry, with_server, with_waiting, withdraw,
+import ./testing/damaging { allow_any_values, damage, damaged_contents }
+import ./testing/direct { above_ten, all_rows, insert_waiting, stored, try_sql }
+import ./testing/reports { try_check }
+import ./testing/requests {
+  head_seq, is_conflict, listed_gaps, post, sheet_rows, try_withdraw, try_withdraw_pair,
+}
+import ./testing/samples { honest_chain, mislinked, mistaken, true_entry }
+import ./testing/scenes {
+  admin, admin_password, fake_keys, new_auditor, new_node, with_server, with_waiting,
 }
 
 with scenarios
-with Keys, keys.KeyChecks = scenes.fake_keys()
-
-fn mistaken() -> Entry { Entry { ..true_entry(11), seq: 12_000 } }
+with Keys, keys.KeyChecks = fake_keys()
 
 test "a withdrawn entry is still shown, and neither asking nor posting again changes anything" {
   with_waiting([mistaken()], (boss, eu) => {
     ann = new_auditor("ann")
-    expect gaps(ann) == "11-11999"
-    reply = withdraw(boss, mistaken())
+    expect listed_gaps(ann) == "11-11999"
+    reply = try_withdraw(boss, mistaken())
     expect reply.status() == 200
     expect reply.body
       == "\{\"seq\":12000,\"hash\":\"{mistaken().hash()}\",\"status\":\"withdrawn\"}"
 
-    before = ledger.all_rows()
-    again = withdraw(boss, mistaken())
+    before = all_rows()
+    again = try_withdraw(boss, mistaken())
     expect again.status() == 200 and again.body == reply.body
-    expect is_conflict(post(eu, mistaken()), "withdrawn") and ledger.all_rows() == before
+    expect is_conflict(post(eu, mistaken()), "withdrawn") and all_rows() == before
 
     page = ann.get("/entries?status=withdrawn")
     expect page.int_at("items.size") == 1 and page.text_at("items.0.hash") == mistaken().hash()
     expect page.text_at("items.0.status") == "withdrawn"
       and page.json_at("items.0.intact") == "true"
-    [_, cells] = search.sheet_rows(ann, "status=withdrawn") else panic("one entry matches")
+    [_, cells] = sheet_rows(ann, "status=withdrawn") else panic("one entry matches")
     expect cells[0] == "12000" and cells[1] == "withdrawn" and cells.last() == "true"
     expect ann.get("/entries").json_at("items.10") == page.json_at("items.0")
     expect ann.get("/entries?status=waiting").int_at("items.size") == 0
-    expect search.sheet_rows(ann, "status=waiting").size == 1
+    expect sheet_rows(ann, "status=waiting").size == 1
   })
 }
 
 test "a withdrawn entry isn't judged when the head reaches it, so its rival takes the number" {
   (first, second) = (true_entry(13), Entry { ..true_entry(13), actor: "bo" })
   with_waiting([copy first, copy second], (boss, eu) => {
-    expect withdraw(boss, first).status() == 200 and gaps(eu) == "11-12"
+    expect try_withdraw(boss, first).status() == 200 and listed_gaps(eu) == "11-12"
     for seq in [11, 12] { expect post(eu, true_entry(seq)).status() == 200 }
     expect eu.get("/head").text_at("hash") == second.hash()
     expect is_conflict(post(eu, first), "withdrawn")
     start([])
     expect above_ten() == "11 verified, 12 verified, 13 withdrawn, 13 verified"
-    expect withdraw(boss, first).status() == 200
+    expect try_withdraw(boss, first).status() == 200
   })
 }
 
 test "only the admin withdraws, only what's waiting, and a refusal changes nothing" {
-  wrong_link = Entry { ..true_entry(11), prev_hash: "f".repeat(64) }
+  wrong_link = mislinked(true_entry(11))
   with_waiting([mistaken()], (boss, eu) => {
     expect is_conflict(post(eu, wrong_link), "rejected")
-    before = ledger.all_rows()
-    expect withdraw(new_auditor("ann"), mistaken()).status() == 403
-    for client in [eu, anonymous()] { expect withdraw(client, mistaken()).status() == 401 }
+    before = all_rows()
+    expect try_withdraw(new_auditor("ann"), mistaken()).status() == 403
+    for client in [eu, anonymous()] { expect try_withdraw(client, mistaken()).status() == 401 }
 
     hash = mistaken().hash()
     for (seq, sent_hash, status) in [
@@ -77,7 +78,7 @@ test "only the admin withdraws, only what's waiting, and a refusal changes nothi
       (0, copy hash, 400),
       (1 << 53, copy hash, 400),
     ] {
-      expect scenes.withdraw_pair(boss, seq, sent_hash).status() == status
+      expect try_withdraw_pair(boss, seq, sent_hash).status() == status
     }
 
     bodies: [Str] = [
@@ -91,23 +92,23 @@ test "only the admin withdraws, only what's waiting, and a refusal changes nothi
       expect boss.post("/entries/withdraw", body.replace("?", hash)).status() == 400
     }
 
-    expect is_conflict(withdraw(boss, wrong_link), "rejected")
+    expect is_conflict(try_withdraw(boss, wrong_link), "rejected")
     for seq in [1, 10] {
-      expect is_conflict(withdraw(boss, true_entry(seq)), "verified")
+      expect is_conflict(try_withdraw(boss, true_entry(seq)), "verified")
     }
 
-    expect above_ten() == "11 rejected, 12000 waiting" and gaps(eu) == "11-11999"
-    expect ledger.all_rows() == before
+    expect above_ten() == "11 rejected, 12000 waiting" and listed_gaps(eu) == "11-11999"
+    expect all_rows() == before
   })
 }
 
 test "a damaged entry can be withdrawn, is never dropped, and doesn't keep the true one out" {
-  change = scenes.damaged_contents[each(0..scenes.damaged_contents.size)]
+  change = damaged_contents[each(0..damaged_contents.size)]
   with_waiting([true_entry(12)], (boss, eu) => {
     _ = new_node("us")
-    scenes.allow_any_values()
+    allow_any_values()
     damage("update entry set {change} where seq = 12")
-    expect withdraw(boss, true_entry(12)).status() == 200
+    expect try_withdraw(boss, true_entry(12)).status() == 200
     expect is_conflict(post(eu, true_entry(12)), "withdrawn")
     start([])
     expect post(eu, true_entry(11)).int_at("head.seq") == 11
@@ -115,49 +116,50 @@ test "a damaged entry can be withdrawn, is never dropped, and doesn't keep the t
 
     expect post(eu, true_entry(12)).int_at("head.seq") == 12
     expect above_ten() == "11 verified, 12 verified"
-    expect boss.post("/checks", "\{}").text_at("verdict") == "unbroken"
+    expect try_check(boss).text_at("verdict") == "unbroken"
   })
 }
 
 test "an entry that was withdrawn by a slip is verified if it's posted again when it's next" {
   with_waiting([true_entry(12), true_entry(13)], (boss, eu) => {
-    expect withdraw(boss, true_entry(12)).status() == 200
+    expect try_withdraw(boss, true_entry(12)).status() == 200
     received_at = boss.get("/entries").text_at("items.10.received_at")
     expect is_conflict(post(eu, true_entry(12)), "withdrawn")
     filler = post(eu, true_entry(11))
-    expect filler.status() == 200 and filler.int_at("head.seq") == 11 and gaps(eu) == "12-12"
+    expect filler.status() == 200 and filler.int_at("head.seq") == 11 and listed_gaps(eu) == "12-12"
 
     start([])
     expect eu.get("/head").int_at("seq") == 11
     again = post(eu, true_entry(12))
-    expect again.status() == 200 and again.int_at("head.seq") == 13 and gaps(eu) == ""
+    expect again.status() == 200 and again.int_at("head.seq") == 13 and listed_gaps(eu) == ""
     page = boss.get("/entries")
     expect page.int_at("items.size") == 13 and page.int_at("items.11.seq") == 12
     expect page.text_at("items.11.status") == "verified"
     expect page.text_at("items.11.received_at") == received_at
     expect boss.get("/entries?status=withdrawn").int_at("items.size") == 0
-    expect is_conflict(withdraw(boss, true_entry(12)), "verified")
+    expect is_conflict(try_withdraw(boss, true_entry(12)), "verified")
   })
 }
 
 test "once a rival takes a withdrawn entry's number, the entries that built on it are rejected" {
   rival = Entry { ..true_entry(12), actor: "bo" }
   with_waiting([true_entry(12), true_entry(13)], (boss, eu) => {
-    expect withdraw(boss, true_entry(12)).status() == 200
+    expect try_withdraw(boss, true_entry(12)).status() == 200
     expect post(eu, true_entry(11)).status() == 200 and post(eu, rival).status() == 200
     expect is_conflict(post(eu, true_entry(12)), "withdrawn")
-    expect scenes.head_seq(eu) == 12 and gaps(eu) == "13-13"
+    expect head_seq(eu) == 12 and listed_gaps(eu) == "13-13"
     expect above_ten() == "11 verified, 12 withdrawn, 12 verified, 13 rejected"
-    expect boss.post("/checks", "\{}").text_at("verdict") == "unbroken"
+    expect try_check(boss).text_at("verdict") == "unbroken"
   })
 }
 
 test "a withdrawn entry that's next and doesn't link stays withdrawn, and leaves no gap" {
-  wrong_link = Entry { ..true_entry(12), prev_hash: "f".repeat(64) }
+  wrong_link = mislinked(true_entry(12))
   with_waiting([copy wrong_link], (boss, eu) => {
-    expect withdraw(boss, wrong_link).status() == 200 and post(eu, true_entry(11)).status() == 200
-    before = ledger.all_rows()
-    expect is_conflict(post(eu, wrong_link), "withdrawn") and ledger.all_rows() == before
+    expect try_withdraw(boss, wrong_link).status() == 200
+      and post(eu, true_entry(11)).status() == 200
+    before = all_rows()
+    expect is_conflict(post(eu, wrong_link), "withdrawn") and all_rows() == before
     expect_lasting_gaps(eu, "")
     expect post(eu, true_entry(12)).status() == 200
   })
@@ -172,7 +174,7 @@ test "damage to a withdrawn entry's link, hash or number doesn't keep the true o
 
   (change, expected) = cases[each(0..cases.size)]
   with_waiting([true_entry(12)], (boss, eu) => {
-    expect withdraw(boss, true_entry(12)).status() == 200
+    expect try_withdraw(boss, true_entry(12)).status() == 200
     damage("update entry set {change} where seq = 12")
     for seq in [11, 12] { expect post(eu, true_entry(seq)).int_at("head.seq") == seq }
     expect_lasting_gaps(eu, "")
@@ -181,17 +183,17 @@ test "damage to a withdrawn entry's link, hash or number doesn't keep the true o
 }
 
 fn expect_lasting_gaps(client: TestClient, expected: Str) {
-  expect gaps(client) == expected
+  expect listed_gaps(client) == expected
   start([])
-  expect gaps(client) == expected
+  expect listed_gaps(client) == expected
 }
 
 test "a gap that only a withdrawn entry caused is gone, for a check too, and after a restart" {
   with_waiting([mistaken()], (boss, eu) => {
-    expect gaps(eu) == "11-11999" and withdraw(boss, mistaken()).status() == 200
+    expect listed_gaps(eu) == "11-11999" and try_withdraw(boss, mistaken()).status() == 200
     expect is_conflict(post(eu, mistaken()), "withdrawn")
     expect_lasting_gaps(eu, "")
-    report = new_auditor("ann").post("/checks", "\{}")
+    report = try_check(new_auditor("ann"))
     expect report.text_at("verdict") == "unbroken"
     expect report.int_at("gaps") == 0 and report.int_at("waiting") == 0
   })
@@ -199,9 +201,9 @@ test "a gap that only a withdrawn entry caused is gone, for a check too, and aft
 
 test "each withdrawal leaves the gaps that the other entries cause" {
   with_waiting([true_entry(13), true_entry(14), mistaken()], (boss, eu) => {
-    expect gaps(eu) == "11-12, 15-11999"
+    expect listed_gaps(eu) == "11-12, 15-11999"
     for (sent, left) in [(mistaken(), "11-12"), (true_entry(13), "11-13"), (true_entry(14), "")] {
-      expect withdraw(boss, sent).status() == 200
+      expect try_withdraw(boss, sent).status() == 200
       expect_lasting_gaps(eu, left)
     }
   })
@@ -209,8 +211,8 @@ test "each withdrawal leaves the gaps that the other entries cause" {
 
 test "a rejected entry's number still counts" {
   with_waiting([mistaken()], (boss, eu) => {
-    expect post(eu, Entry { ..true_entry(11), prev_hash: "f".repeat(64) }).status() == 409
-    expect withdraw(boss, mistaken()).status() == 200
+    expect post(eu, mislinked(true_entry(11))).status() == 409
+    expect try_withdraw(boss, mistaken()).status() == 200
     expect_lasting_gaps(eu, "11-11")
   })
 }
@@ -229,10 +231,10 @@ test "a dropped entry still counts at its true number, whether it's dropped befo
     damage("update entry set {change} where seq = 15")
     if is_dropped_first {
       start([])
-      expect withdraw(boss, true_entry(15)).status() == 404
+      expect try_withdraw(boss, true_entry(15)).status() == 404
     }
 
-    expect withdraw(boss, mistaken()).status() == 200
+    expect try_withdraw(boss, mistaken()).status() == 200
     if not is_dropped_first { start([]) }
     expect above_ten() == "12000 withdrawn"
     expect_lasting_gaps(eu, "11-15")
@@ -245,7 +247,7 @@ test "a damaged entry that's withdrawn as a search shows it leaves no gap" {
     damage("update entry set {change} where seq = 12000")
     shown = boss.get("/entries?status=waiting")
     (seq, hash) = (shown.int_at("items.0.seq"), shown.text_at("items.0.hash"))
-    expect scenes.withdraw_pair(boss, seq, hash).status() == 200
+    expect try_withdraw_pair(boss, seq, hash).status() == 200
     expect_lasting_gaps(eu, "")
     expect above_ten() == "{seq} withdrawn"
   })
@@ -256,7 +258,7 @@ test "a withdrawn entry leaves no gap though an earlier copy was dropped, but a 
   with_waiting([Entry { ..mistaken(), actor }], (boss, eu) => {
     damage("update entry set subject = '' where seq = 12000")
     start([])
-    expect post(eu, mistaken()).status() == 202 and withdraw(boss, mistaken()).status() == 200
+    expect post(eu, mistaken()).status() == 202 and try_withdraw(boss, mistaken()).status() == 200
     expect_lasting_gaps(eu, left)
   })
 }
@@ -265,15 +267,15 @@ test "a withdrawn entry leaves no gap though a copy with a damaged hash or numbe
   change = damages[each(1..damages.size)]
   with_waiting([mistaken()], (boss, eu) => {
     damage("update entry set {change} where seq = 12000")
-    expect post(eu, mistaken()).status() == 202 and withdraw(boss, mistaken()).status() == 200
+    expect post(eu, mistaken()).status() == 202 and try_withdraw(boss, mistaken()).status() == 200
     expect_lasting_gaps(eu, "")
   })
 }
 
 test "an entry that another program stored still counts" {
   with_waiting([mistaken()], (boss, eu) => {
-    ledger.insert_waiting([true_entry(13)])
-    expect withdraw(boss, mistaken()).status() == 200
+    insert_waiting([true_entry(13)])
+    expect try_withdraw(boss, mistaken()).status() == 200
     expect_lasting_gaps(eu, "11-12")
   })
 }
@@ -281,7 +283,7 @@ test "an entry that another program stored still counts" {
 test "a withdrawal undoes damage that raised the highest number" {
   with_waiting([true_entry(13), true_entry(15)], (boss, eu) => {
     damage("update head set highest_seq = 9000")
-    expect withdraw(boss, true_entry(13)).status() == 200
+    expect try_withdraw(boss, true_entry(13)).status() == 200
     expect_lasting_gaps(eu, "11-14")
   })
 }
@@ -294,11 +296,11 @@ test "an entry that's withdrawn as its gap is filled is either withdrawn or veri
     for sent in entries[1..] { _ = post(eu, sent) }
     (withdrawal, filler) = simulate(
       only: [],
-      () => tasks.all(() => withdraw(boss, entries[1]), () => post(eu, entries[0])),
+      () => tasks.all(() => try_withdraw(boss, entries[1]), () => post(eu, entries[0])),
     )
 
     if withdrawal.status() == 200 {
-      expect filler.int_at("head.seq") == 1 and gaps(eu) == "2-2"
+      expect filler.int_at("head.seq") == 1 and listed_gaps(eu) == "2-2"
       expect stored() == "1 verified, 2 withdrawn, 3 waiting"
     } else {
       expect is_conflict(withdrawal, "verified") and filler.int_at("head.seq") == 3
@@ -314,14 +316,14 @@ test "withdrawals and posts at once leave just the gaps of the entries that wait
     (boss, eu) = (admin(), new_node("eu"))
     for sent in [true_entry(7), mistaken()] { _ = post(eu, sent) }
     statuses = simulate(only: [], () => tasks.map_index(5, n => match n {
-      0 | 1 => withdraw(boss, mistaken()).status()
-      2 => withdraw(boss, true_entry(7)).status()
+      0 | 1 => try_withdraw(boss, mistaken()).status()
+      2 => try_withdraw(boss, true_entry(7)).status()
       3 => post(eu, true_entry(4)).status()
       else => post(eu, mistaken()).status()
     }))
 
     expect statuses[..4] == [200, 200, 200, 202] and statuses[4] is 202 | 409
-    expect stored() == "4 waiting, 7 withdrawn, 12000 withdrawn" and gaps(eu) == "1-3"
+    expect stored() == "4 waiting, 7 withdrawn, 12000 withdrawn" and listed_gaps(eu) == "1-3"
   })
 }
 
@@ -330,40 +332,35 @@ test "whatever fails during a withdrawal, it's done whole or not at all, and a r
   with_server(() => {
     (boss, eu) = (admin(), new_node("eu"))
     _ = post(eu, mistaken())
-    before = ledger.all_rows()
-    reply = simulate(() => withdraw(boss, mistaken()))
+    before = all_rows()
+    reply = simulate(() => try_withdraw(boss, mistaken()))
 
     start([])
-    if reply.end is :status(200) or ledger.all_rows() != before {
-      expect stored() == "12000 withdrawn" and gaps(eu) == ""
+    if reply.end is :status(200) or all_rows() != before {
+      expect stored() == "12000 withdrawn" and listed_gaps(eu) == ""
     }
 
-    expect withdraw(boss, mistaken()).status() == 200 and gaps(eu) == ""
+    expect try_withdraw(boss, mistaken()).status() == 200 and listed_gaps(eu) == ""
   })
 }
 
 test "behind a long backlog, withdrawals get 503 within 30 s, change nothing and let reads go on" {
   with_waiting([mistaken()], (boss, eu) => {
-    before = ledger.all_rows()
-    with db.Pool = db.new_pool(), db.Db = test_db.of_scene() {
-      _ = tasks.all(
-        () => db.bulk_transaction(tx => {
-          _ = tx.execute_and_count(db.unchecked("select 1 from head for update"))
-          _ = Timer.sleep(33s)
-        }),
-        () => {
-          scenarios.wait(1s)
-          patient = boss.with_timeout(1m)
-          expect tasks.map_index(20, _ => withdraw(patient, mistaken()).status()) == [503; 20]
-        },
-        () => {
-          scenarios.wait(2s)
-          expect gaps(eu.with_timeout(1s)) == "11-11999"
-        },
-      )
-    }
+    before = all_rows()
+    _ = tasks.all(
+      () => { expect try_sql("select 1 from head for update", held: 33s) },
+      () => {
+        scenarios.wait(1s)
+        patient = boss.with_timeout(1m)
+        expect tasks.map_index(20, _ => try_withdraw(patient, mistaken()).status()) == [503; 20]
+      },
+      () => {
+        scenarios.wait(2s)
+        expect listed_gaps(eu.with_timeout(1s)) == "11-11999"
+      },
+    )
 
-    expect ledger.all_rows() == before and withdraw(boss, mistaken()).status() == 200
+    expect all_rows() == before and try_withdraw(boss, mistaken()).status() == 200
   })
 }
 
@@ -371,7 +368,7 @@ test "behind a long backlog, withdrawals get 503 within 30 s, change nothing and
 // Each is stored with the actor "ann", so one that has another is damaged.
 fn with_old_database(waiting: [Entry], highest: Int, scene: fn(TestClient)) {
   old_steps = database.Migrations.steps[..22]  // up to "report_stays"
-  settings: [Str] = ["ADMIN_NAME=admin", "ADMIN_PASSWORD={scenes.admin_password}"]
+  settings: [Str] = ["ADMIN_NAME=admin", "ADMIN_PASSWORD={admin_password}"]
   var inserts: List<Sql> = [
     "insert into node values ('eu')",
     "update head set highest_seq = {highest}",
@@ -390,7 +387,7 @@ fn with_old_database(waiting: [Entry], highest: Int, scene: fn(TestClient)) {
 test "in an older database, waiting entries count, even one that the first startup drops" {
   damaged = Entry { ..true_entry(15), actor: "bo" }
   with_old_database([true_entry(13), damaged, mistaken()], 12_000, boss => {
-    expect gaps(boss) == "1-12, 14-11999" and withdraw(boss, mistaken()).status() == 200
+    expect listed_gaps(boss) == "1-12, 14-11999" and try_withdraw(boss, mistaken()).status() == 200
     expect_lasting_gaps(boss, "1-12, 14-15")
   })
 }
@@ -399,7 +396,7 @@ test "in an older database, waiting entries count, even one that the first start
 test "in an older database, a dropped entry only counts if its number was the highest" {
   (waiting, highest, left) = each((true_entry(13), 15, "1-15"), (mistaken(), 12_000, ""))
   with_old_database([copy waiting], highest, boss => {
-    expect withdraw(boss, waiting).status() == 200
+    expect try_withdraw(boss, waiting).status() == 200
     expect_lasting_gaps(boss, left)
   })
 }

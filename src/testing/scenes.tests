@@ -1,0 +1,66 @@
+// Starts the real server beside a database of its own, and makes its clients.
+import json
+import keys { FakeKeys }
+import server/db { Schema }
+import server/scenarios { Reply, TestClient, anonymous, as_user }
+import server/test_db
+import ../database
+import ../entry { Entry }
+import ../main
+import ./requests { post }
+import ./samples { honest_chain }
+
+pub const admin_password: Str = "the admin's password"
+
+// The test database accepts any client, so its password is empty.
+pub fn fake_keys() -> FakeKeys { FakeKeys.with_keys([("DATABASE_URL", "".bytes)]) }
+
+pub fn with_server(scene: fn()) {
+  test_db.run(
+    main.main,
+    database.Migrations.steps,
+    settings: ["ADMIN_NAME=admin", "ADMIN_PASSWORD={admin_password}"],
+    scene,
+  )
+}
+
+pub fn try_login(name: Str, password: Str) -> Reply {
+  anonymous().post("/login", json.object().put("name", name).put("password", password).finish())
+}
+
+pub fn log_in(name: Str, password: Str) -> TestClient {
+  as_user(name).with_login(try_login(name, password))
+}
+
+pub fn admin() -> TestClient { log_in("admin", admin_password) }
+
+pub fn new_auditor(name: Str) -> TestClient {
+  password = "{name}'s password"
+  body = json.object().put("name", name).put("password", password).finish()
+  expect admin().post("/auditors", body).status() == 201
+  log_in(name, password)
+}
+
+pub fn ask_for_key(client: TestClient, node: Str, password: Str = admin_password) -> Reply {
+  client.post("/nodes/{node}/keys", json.object().put("password", password).finish())
+}
+
+pub fn with_key(issued: Reply) -> TestClient {
+  as_user(issued.text_at("id")).with_header("authorization", "Bearer {issued.text_at("key")}")
+}
+
+pub fn new_node(name: Str) -> TestClient {
+  boss = admin()
+  expect boss.post("/nodes", json.object().put("name", name).finish()).status() == 201
+  with_key(ask_for_key(boss, name))
+}
+
+// Starts with entries 1 to 10 verified and these waiting. The scene gets the admin and the node.
+pub fn with_waiting(waiting: [Entry], scene: fn(TestClient, TestClient)) {
+  with_server(() => {
+    (boss, eu) = (admin(), new_node("eu"))
+    for sent in honest_chain(10) { expect post(eu, sent).status() == 200 }
+    for sent in waiting { expect post(eu, sent).status() == 202 }
+    scene(boss, eu)
+  })
+}
