@@ -7,8 +7,8 @@ import ./testing/damaging { damage, damaged_contents, drop_constraints, rewrite 
 import ./testing/direct { all_rows, insert_waiting, try_sql }
 import ./testing/reports { findings, try_check }
 import ./testing/requests { post, sheet_rows }
-import ./testing/samples { honest_chain }
-import ./testing/scenes { admin, fake_keys, new_auditor, new_node, with_server }
+import ./testing/samples { honest_chain, true_entry }
+import ./testing/scenes { admin, fake_keys, new_auditor, new_node, with_chain, with_server }
 
 with scenarios
 with Keys, keys.KeyChecks = fake_keys()
@@ -27,18 +27,7 @@ fn read_again(client: TestClient, report: Reply) -> Reply {
   client.get("/checks/{report.int_at("id")}")
 }
 
-fn head_at(entries: [Entry], seq: Size) -> Head { Head { seq, hash: entries[seq - 1].hash() } }
-
-// The scene gets an auditor, the node, and a few more true entries than the `size` that are
-// verified.
-fn with_chain(size: Size, scene: fn(TestClient, TestClient, [Entry])) {
-  with_server(() => {
-    (ann, eu, entries) = (new_auditor("ann"), new_node("eu"), honest_chain(size + 4))
-    insert_waiting(entries[1..size])
-    expect post(eu, entries[0]).int_at("head.seq") == size
-    scene(ann, eu, entries)
-  })
-}
+fn true_head(seq: Size) -> Head { Head { seq, hash: true_entry(seq).hash() } }
 
 test "an empty chain is unbroken" {
   with_server(() => {
@@ -78,7 +67,8 @@ test "a malformed request gets 400, and leaves no report" {
 
 test "a check finds an old entry that's altered, which stops neither startup nor posts" {
   set_time_limit(2m)
-  with_chain(1_500, (ann, eu, entries) => {
+  with_chain(1_500, (_, eu) => {
+    ann = new_auditor("ann")
     damage("update entry set actor = 'mallory' where seq = 300")
     start([])
     broken = run(ann)
@@ -96,7 +86,7 @@ test "a check finds an old entry that's altered, which stops neither startup nor
     for at in 0..200 { expect page.json_at("items.{at}.intact") == "{at != 99}" }
 
     start([])
-    expect post(eu, entries[1_500]).status() == 200
+    expect post(eu, true_entry(1_501)).status() == 200
     damage("update entry set actor = 'ann' where seq = 300")
     expect findings(run(ann)) == ""
     expect read_again(ann, broken).body == broken.body
@@ -105,8 +95,9 @@ test "a check finds an old entry that's altered, which stops neither startup nor
 
 test "a changed hash unlinks the next entry" {
   set_time_limit(2m)
-  with_chain(1_500, (ann, _, entries) => {
-    rewrite(Entry { ..copy entries[299], actor: "mallory" })
+  with_chain(1_500, (_, _) => {
+    ann = new_auditor("ann")
+    rewrite(Entry { ..true_entry(300), actor: "mallory" })
     damage("update entry set hash = repeat('f', 64) where seq = 400")
     expect findings(run(ann)) == "unlinked 301, altered 400, unlinked 401"
   })
@@ -114,10 +105,11 @@ test "a changed hash unlinks the next entry" {
 
 test "deleted entries are missing, and those above a head that was set back are stray" {
   set_time_limit(2m)
-  with_chain(1_500, (ann, _, entries) => {
+  with_chain(1_500, (_, _) => {
+    ann = new_auditor("ann")
     damage("delete from entry where seq between 10 and 12")
-    damage("update head set seq = 1498, hash = {entries[1_497].hash()}")
-    report = run(ann, [head_at(entries, 11)])
+    damage("update head set seq = 1498, hash = {true_entry(1_498).hash()}")
+    report = run(ann, [true_head(11)])
     expect findings(report) == "missing 10-12, differs 11, stray 1499, stray 1500"
     expect report.json_at("findings.0") == `{"seq":10,"kind":"missing","last":12}`
   })
@@ -125,7 +117,8 @@ test "deleted entries are missing, and those above a head that was set back are 
 
 test "a report counts every finding, and lists the first 1,000" {
   set_time_limit(2m)
-  with_chain(1_500, (ann, _, _) => {
+  with_chain(1_500, (_, _) => {
+    ann = new_auditor("ann")
     damage("update entry set actor = 'mallory' where seq <= 1200")
     damage("update head set hash = repeat('f', 64)")
     report = run(ann)
@@ -178,17 +171,17 @@ test "a report outlasts its author and a restart, and the database refuses to ch
 
 test "waiting and rejected entries give no findings, and have no hash in the chain" {
   set_time_limit(2m)
-  with_chain(1_500, (ann, eu, entries) => {
-    for seq in [1_503, 1_504] { expect post(eu, entries[seq - 1]).status() == 202 }
-    expect post(eu, Entry { ..copy entries[6], actor: "bo" }).status() == 409
+  with_chain(1_500, (_, eu) => {
+    ann = new_auditor("ann")
+    for seq in [1_503, 1_504] { expect post(eu, true_entry(seq)).status() == 202 }
+    expect post(eu, Entry { ..true_entry(7), actor: "bo" }).status() == 409
     first = run(ann)
-    expect findings(first) == "" and first.json_at("head") == json.encode(head_at(entries, 1_500))
+    expect findings(first) == "" and first.json_at("head") == json.encode(true_head(1_500))
     expect first.int_at("gaps") == 1 and first.int_at("waiting") == 2
 
-    second = run(ann, [head_at(entries, 1_503), head_at(entries, 1_503)])
+    second = run(ann, [true_head(1_503), true_head(1_503)])
     expect findings(second) == "differs 1503"
-    expect second.json_at("noted")
-      == json.encode([head_at(entries, 1_500), head_at(entries, 1_503)])
+    expect second.json_at("noted") == json.encode([true_head(1_500), true_head(1_503)])
 
     damage("update entry set actor = 'mallory' where status <> 'verified'")
     expect findings(run(ann)) == ""
@@ -196,8 +189,8 @@ test "waiting and rejected entries give no findings, and have no hash in the cha
 }
 
 // Changes the actor of entry `first`, and makes every later link and hash, and the head's, match.
-fn rewrite_from(first: Size, entries: [Entry]) {
-  var forged = copy entries[first - 1..]
+fn rewrite_from(first: Size, head_seq: Size) {
+  var forged = copy honest_chain(head_seq)[first - 1..]
   forged[0].actor = "mallory"
   for at in 1..forged.size { forged[at].prev_hash = forged[at - 1].hash() }
 
@@ -213,60 +206,65 @@ fn rewrite_from(first: Size, entries: [Entry]) {
 
 test "a rewritten chain is only found by a head that's noted from before" {
   set_time_limit(2m)
-  with_chain(1_500, (ann, _, entries) => {
-    rewrite_from(300, entries[..1_500])
+  with_chain(1_500, (_, _) => {
+    ann = new_auditor("ann")
+    rewrite_from(300, head_seq: 1_500)
     expect findings(run(ann)) == ""
-    expect findings(run(ann, [head_at(entries, 299), head_at(entries, 1_200)])) == "differs 1200"
+    expect findings(run(ann, [true_head(299), true_head(1_200)])) == "differs 1200"
   })
 }
 
 test "an earlier unbroken report's head is noted unasked" {
   set_time_limit(2m)
-  with_chain(1_500, (ann, _, entries) => {
-    expect findings(run(admin())) == ""
-    rewrite_from(300, entries[..1_500])
+  with_chain(1_500, (boss, _) => {
+    ann = new_auditor("ann")
+    expect findings(run(boss)) == ""
+    rewrite_from(300, head_seq: 1_500)
     for _ in 0..2 { expect findings(run(ann)) == "differs 1500" }
   })
 }
 
 test "a forged head that was once called unbroken still differs when the true entries are back" {
-  with_chain(5, (ann, eu, entries) => {
-    rewrite_from(3, entries[..5])
+  with_chain(5, (_, eu) => {
+    ann = new_auditor("ann")
+    rewrite_from(3, head_seq: 5)
     expect findings(run(ann)) == ""
-    for restored in entries[2..5] { rewrite(restored) }
-    damage("update head set hash = {entries[4].hash()}")
-    expect findings(run(ann, [head_at(entries, 5)])) == "differs 5"
-    expect post(eu, entries[5]).status() == 200 and findings(run(ann)) == "differs 5"
+    for seq in 3..=5 { rewrite(true_entry(seq)) }
+    damage("update head set hash = {true_entry(5).hash()}")
+    expect findings(run(ann, [true_head(5)])) == "differs 5"
+    expect post(eu, true_entry(6)).status() == 200 and findings(run(ann)) == "differs 5"
   })
 }
 
 test "only the highest unbroken head is noted unasked, and all are listed by number and then hash" {
-  with_chain(9, (ann, eu, entries) => {
+  with_chain(9, (_, eu) => {
+    ann = new_auditor("ann")
     _ = run(ann)
-    _ = post(eu, entries[9])
+    _ = post(eu, true_entry(10))
     _ = run(ann)
-    _ = post(eu, entries[10])
+    _ = post(eu, true_entry(11))
     (low, high) = (Head { seq: 10, hash: "0".repeat(64) }, Head { seq: 10, hash: "f".repeat(64) })
-    broken = run(ann, [copy high, head_at(entries, 10), copy low, head_at(entries, 2)])
+    broken = run(ann, [copy high, true_head(10), copy low, true_head(2)])
     expect findings(broken) == "differs 10"
-    expect broken.json_at("noted")
-      == json.encode([head_at(entries, 2), low, head_at(entries, 10), high])
-    expect run(ann).json_at("noted") == json.encode([head_at(entries, 10)])
+    expect broken.json_at("noted") == json.encode([true_head(2), low, true_head(10), high])
+    expect run(ann).json_at("noted") == json.encode([true_head(10)])
   })
 }
 
 test "a tail that's cut off together with the head differs from an earlier report" {
-  with_chain(3, (ann, _, entries) => {
+  with_chain(3, (_, _) => {
+    ann = new_auditor("ann")
     _ = run(ann)
     damage("delete from entry where seq = 3")
-    damage("update head set seq = 2, highest_seq = 2, hash = {entries[1].hash()}")
+    damage("update head set seq = 2, highest_seq = 2, hash = {true_entry(2).hash()}")
     expect findings(run(ann)) == "differs 3"
   })
 }
 
 test "an entry is altered whichever of its contents is damaged, even if they can't be read" {
   change = damaged_contents[each(0..damaged_contents.size)]
-  with_chain(3, (ann, _, _) => {
+  with_chain(3, (_, _) => {
+    ann = new_auditor("ann")
     drop_constraints()
     damage("update entry set {change} where seq = 2")
     expect findings(run(ann)) == "altered 2"
@@ -291,7 +289,8 @@ test "damage to a number, a status or a hash is found" {
   ]
 
   (statement, expected) = cases[each(0..cases.size)]
-  with_chain(3, (ann, _, _) => {
+  with_chain(3, (_, _) => {
+    ann = new_auditor("ann")
     drop_constraints()
     damage(statement)
     expect findings(run(ann)) == expected
@@ -300,9 +299,10 @@ test "damage to a number, a status or a hash is found" {
 
 test "a second verified entry for one number is stray, wherever a batch ends" {
   seq = each(ledger.batch_size - 1..=ledger.batch_size + 1)
-  with_chain(ledger.batch_size + 2, (ann, _, entries) => {
+  with_chain(ledger.batch_size + 2, (_, _) => {
+    ann = new_auditor("ann")
     drop_constraints()
-    insert_waiting([Entry { ..copy entries[seq - 1], actor: "mallory" }])
+    insert_waiting([Entry { ..true_entry(seq), actor: "mallory" }])
     damage("update entry set status = 'verified'")
     expect findings(run(ann)) == "stray {seq}"
   })
@@ -311,7 +311,8 @@ test "a second verified entry for one number is stray, wherever a batch ends" {
 test "a check that can't read the head gets 500, and leaves no report" {
   statements: [Sql] = ["delete from head", "update head set seq = -1"]
   statement = statements[each(0..statements.size)]
-  with_chain(1, (ann, _, _) => {
+  with_chain(1, (_, _) => {
+    ann = new_auditor("ann")
     damage(statement)
     expect try_check(ann).status() == 500 and ann.get("/checks").int_at("items.size") == 0
   })
@@ -322,18 +323,18 @@ test "a check that can't read the head gets 500, and leaves no report" {
 test "a check sees one moment, whenever a post or another check comes" {
   set_time_limit(5m)
   delay = 10ms * each(-20..=20)
-  with_chain(1, (ann, eu, entries) => {
-    boss = admin()
-    for at in [2, 3] { _ = post(eu, entries[at]) }
+  with_chain(1, (boss, eu) => {
+    ann = new_auditor("ann")
+    for seq in [3, 4] { _ = post(eu, true_entry(seq)) }
     scenarios.set_peer("sql", :slow(10ms))
     replies = tasks.map_index(2, n => {
       if n == 0 {
         scenarios.wait(200ms)
-        return try_check(ann, [head_at(entries, 1)])
+        return try_check(ann, [true_head(1)])
       }
 
       scenarios.wait(200ms + delay)
-      expect post(eu, entries[1]).status() == 200
+      expect post(eu, true_entry(2)).status() == 200
       try_check(boss)
     })
 
@@ -351,7 +352,8 @@ test "a check sees one moment, whenever a post or another check comes" {
 }
 
 test "a check isn't saved if another copy has saved a report since it began" {
-  with_chain(1, (ann, _, _) => {
+  with_chain(1, (_, _) => {
+    ann = new_auditor("ann")
     with db.Pool = db.new_pool(), db.Db = test_db.of_scene() {
       overtaken = db.snapshot(tx => examine(edit tx, "bo", []))
       _ = run(ann)
@@ -365,7 +367,8 @@ test "a check isn't saved if another copy has saved a report since it began" {
 
 test "whatever fails during a check, its report is saved whole or not at all" {
   set_time_limit(5m)
-  with_chain(3, (ann, _, _) => {
+  with_chain(3, (_, _) => {
+    ann = new_auditor("ann")
     before = all_rows()
     reply = simulate(() => try_check(ann, [Head { seq: 2, hash: "f".repeat(64) }]))
 
@@ -401,9 +404,10 @@ fn held_up_check(client: TestClient, time: Duration, meanwhile: concurrent fn())
 test "a check may take up to 30 minutes, and meanwhile posts go on and other checks get 503" {
   set_time_limit(2m)
   (time, is_saved) = each((29m, true), (31m, false))
-  with_chain(1, (ann, eu, entries) => {
+  with_chain(1, (_, eu) => {
+    ann = new_auditor("ann")
     reply = held_up_check(ann.with_timeout(1h), time, () => {
-      expect post(eu, entries[1]).status() == 200
+      expect post(eu, true_entry(2)).status() == 200
       refused = try_check(ann)
       expect refused.status() == 503 and refused.text_at("code") == "busy"
     })
@@ -419,7 +423,8 @@ test "a check may take up to 30 minutes, and meanwhile posts go on and other che
 }
 
 test "a check goes on if its caller hangs up" {
-  with_chain(1, (ann, _, _) => {
+  with_chain(1, (_, _) => {
+    ann = new_auditor("ann")
     expect held_up_check(ann.with_timeout(5s), 10s, () => {}).end is not :status(_)
     expect scenarios.becomes_true(5s, () => ann.get("/checks").int_at("items.size") == 1)
   })
@@ -427,8 +432,8 @@ test "a check goes on if its caller hangs up" {
 
 test "a check leaves no report if its caller is logged out or removed before it ends" {
   is_removed = each(true, false)
-  with_chain(1, (ann, _, _) => {
-    boss = admin()
+  with_chain(1, (boss, _) => {
+    ann = new_auditor("ann")
     path = "/auditors/{boss.get("/auditors").text_at("items.0.id")}"
     reply = held_up_check(ann, 5s, () => {
       expect (if is_removed { boss.delete(path) } else { ann.post("/logout", "") }).status() == 204

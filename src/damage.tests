@@ -14,14 +14,14 @@ import ./testing/requests {
   head_seq, is_conflict, listed_gaps, post, sheet_rows, shown, try_withdraw,
 }
 import ./testing/samples { true_entry }
-import ./testing/scenes { admin, fake_keys, new_node, with_server, with_waiting }
+import ./testing/scenes { admin, fake_keys, new_node, with_chain, with_server }
 
 with scenarios
 with Keys, keys.KeyChecks = fake_keys()
 
 // Starts with entries 1 to 10 verified and these waiting, and then makes `change` to entry `seq`.
 fn with_damaged(waiting: [Size], seq: Size, change: Sql, scene: fn(TestClient, TestClient)) {
-  with_waiting(waiting.map(true_entry), (boss, eu) => {
+  with_chain(10, waiting: waiting.map(true_entry), (boss, eu) => {
     allow_any_values()
     damage("update entry set {change} where seq = {seq}")
     scene(boss, eu)
@@ -63,19 +63,23 @@ test "a waiting entry that can't be read is dropped, at startup or by a post" {
 
 test "a waiting rival that can't be read is kept as rejected once its number is taken" {
   change = unreadable[each(0..unreadable.size)]
-  with_waiting([true_entry(12), Entry { ..true_entry(12), subject: "rival" }], (_, eu) => {
-    allow_any_values()
-    damage("update entry set {change} where subject = 'rival'")
-    expect post(eu, true_entry(11)).int_at("head.seq") == 12
-    start([])
-    expect above_ten() == "11 verified, 12 verified, 12 rejected"
-  })
+  with_chain(
+    10,
+    waiting: [true_entry(12), Entry { ..true_entry(12), subject: "rival" }],
+    (_, eu) => {
+      allow_any_values()
+      damage("update entry set {change} where subject = 'rival'")
+      expect post(eu, true_entry(11)).int_at("head.seq") == 12
+      start([])
+      expect above_ten() == "11 verified, 12 verified, 12 rejected"
+    },
+  )
 }
 
 // A failing disk changes a row and leaves the table's constraints as they were.
 test "an entry with an unknown action can be rejected or withdrawn though the constraint is in force" {
   (rival, is_withdrawn) = (Entry { ..true_entry(12), subject: "rival" }, each(false, true))
-  with_waiting([true_entry(12), copy rival], (boss, eu) => {
+  with_chain(10, waiting: [true_entry(12), copy rival], (boss, eu) => {
     damage("""
       do $$
       declare rule text := (
@@ -109,7 +113,7 @@ test "a verified entry that can't be read is still shown, and startup says which
 fn verified(numbers: [Int]) -> Text { numbers.map(seq => "{seq} verified").join(", ") }
 
 test "entries above a head that was set back are still shown as verified" {
-  with_waiting([], (boss, _) => {
+  with_chain(10, (boss, _) => {
     damage("update head set seq = 5, hash = {true_entry(5).hash()}")
     for query in ["", "status=verified"] {
       expect shown(boss, query) == verified([1, 2, 3, 4, 5, 6, 7, 8, 9, 10])
@@ -237,7 +241,7 @@ test "if the status of the head's own entry is unknown, a post gets 500 and stor
 }
 
 test "a withdrawn entry's gap stays gone if its status is damaged" {
-  with_waiting([true_entry(12), true_entry(15)], (boss, eu) => {
+  with_chain(10, waiting: [true_entry(12), true_entry(15)], (boss, eu) => {
     expect try_withdraw(boss, true_entry(15)).status() == 200
     allow_any_values()
     damage("update entry set status = 'withdrawm' where seq = 15")

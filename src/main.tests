@@ -6,7 +6,7 @@ import ./testing/direct { insert_waiting, stored }
 import ./testing/requests { head_seq, listed_gaps, post }
 import ./testing/samples { honest_chain, mislinked }
 import ./testing/scenes {
-  admin, admin_password, fake_keys, log_in, new_node, try_login, with_server, with_waiting,
+  admin, admin_password, fake_keys, log_in, new_node, try_login, with_chain, with_server,
 }
 
 with scenarios
@@ -159,7 +159,7 @@ test "changing ADMIN_PASSWORD doesn't reset the admin's password" {
 }
 
 test "a new ADMIN_NAME adds a second admin, and neither is listed as an auditor" {
-  with_waiting([], (_, _) => {
+  with_chain(10, (_, _) => {
     start(["ADMIN_NAME=second"])
     for name in ["admin", "second"] {
       boss = log_in(name, admin_password)

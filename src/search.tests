@@ -7,7 +7,7 @@ import ./testing/damaging { damage, damaged_contents, drop_constraints }
 import ./testing/direct { insert_waiting }
 import ./testing/requests { post, sheet_rows, try_withdraw }
 import ./testing/samples { honest_chain, mislinked, true_entry }
-import ./testing/scenes { admin, fake_keys, new_auditor, new_node, with_server, with_waiting }
+import ./testing/scenes { admin, fake_keys, new_auditor, new_node, with_chain, with_server }
 
 with scenarios
 with Keys, keys.KeyChecks = fake_keys()
@@ -125,7 +125,7 @@ test "a misspelled filter gets 400, which names it" {
     ("abe=2&zed=1", "abe"),
   ]
 
-  with_waiting([], (boss, _) => {
+  with_chain(10, (boss, _) => {
     for path in search_paths {
       for (query, name) in cases {
         refusal = boss.get("{path}?{query}")
@@ -173,7 +173,7 @@ test "any parameter but the seven is refused by name, whatever its value and wha
 }
 
 test "the known parameters work, also when they're empty" {
-  with_waiting([], (boss, _) => {
+  with_chain(10, (boss, _) => {
     for (query, size) in [
       ("node=", 10),
       ("node=&action=&status=&from=&to=&after=&", 10),
@@ -191,7 +191,7 @@ test "the known parameters work, also when they're empty" {
 }
 
 test "a search refuses an empty limit, and a spreadsheet ignores it" {
-  with_waiting([], (boss, _) => {
+  with_chain(10, (boss, _) => {
     expect boss.get("/entries?limit=").status() == 400
     expect sheet_rows(boss, "limit=").size == 1 + 10
   })
@@ -248,7 +248,7 @@ test "an entry's text can't run as a formula, or break out of its cell" {
 
 test "a spreadsheet may put a quote inside a cell, but a search gives the text exactly" {
   scoped = Entry { ..true_entry(11), actor: "ann,@team", subject: "@acme/ui@1.0.0" }
-  with_waiting([], (boss, eu) => {
+  with_chain(10, (boss, eu) => {
     expect post(eu, scoped).status() == 200
     page = boss.get("/entries")
     expect page.text_at("items.10.actor") == "ann,@team"

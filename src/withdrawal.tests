@@ -15,14 +15,14 @@ import ./testing/requests {
 }
 import ./testing/samples { honest_chain, mislinked, mistaken, true_entry }
 import ./testing/scenes {
-  admin, admin_password, fake_keys, new_auditor, new_node, with_server, with_waiting,
+  admin, admin_password, fake_keys, new_auditor, new_node, with_chain, with_server,
 }
 
 with scenarios
 with Keys, keys.KeyChecks = fake_keys()
 
 test "a withdrawn entry is still shown, and neither asking nor posting again changes anything" {
-  with_waiting([mistaken()], (boss, eu) => {
+  with_chain(10, waiting: [mistaken()], (boss, eu) => {
     ann = new_auditor("ann")
     expect listed_gaps(ann) == "11-11999"
     reply = try_withdraw(boss, mistaken())
@@ -49,7 +49,7 @@ test "a withdrawn entry is still shown, and neither asking nor posting again cha
 
 test "a withdrawn entry isn't judged when the head reaches it, so its rival takes the number" {
   (first, second) = (true_entry(13), Entry { ..true_entry(13), actor: "bo" })
-  with_waiting([copy first, copy second], (boss, eu) => {
+  with_chain(10, waiting: [copy first, copy second], (boss, eu) => {
     expect try_withdraw(boss, first).status() == 200 and listed_gaps(eu) == "11-12"
     for seq in [11, 12] { expect post(eu, true_entry(seq)).status() == 200 }
     expect eu.get("/head").text_at("hash") == second.hash()
@@ -62,7 +62,7 @@ test "a withdrawn entry isn't judged when the head reaches it, so its rival take
 
 test "only the admin withdraws, only what's waiting, and a refusal changes nothing" {
   wrong_link = mislinked(true_entry(11))
-  with_waiting([mistaken()], (boss, eu) => {
+  with_chain(10, waiting: [mistaken()], (boss, eu) => {
     expect is_conflict(post(eu, wrong_link), "rejected")
     before = all_rows()
     expect try_withdraw(new_auditor("ann"), mistaken()).status() == 403
@@ -104,7 +104,7 @@ test "only the admin withdraws, only what's waiting, and a refusal changes nothi
 
 test "a damaged entry can be withdrawn, is never dropped, and doesn't keep the true one out" {
   change = damaged_contents[each(0..damaged_contents.size)]
-  with_waiting([true_entry(12)], (boss, eu) => {
+  with_chain(10, waiting: [true_entry(12)], (boss, eu) => {
     _ = new_node("us")
     allow_any_values()
     damage("update entry set {change} where seq = 12")
@@ -121,7 +121,7 @@ test "a damaged entry can be withdrawn, is never dropped, and doesn't keep the t
 }
 
 test "an entry that was withdrawn by a slip is verified if it's posted again when it's next" {
-  with_waiting([true_entry(12), true_entry(13)], (boss, eu) => {
+  with_chain(10, waiting: [true_entry(12), true_entry(13)], (boss, eu) => {
     expect try_withdraw(boss, true_entry(12)).status() == 200
     received_at = boss.get("/entries").text_at("items.10.received_at")
     expect is_conflict(post(eu, true_entry(12)), "withdrawn")
@@ -143,7 +143,7 @@ test "an entry that was withdrawn by a slip is verified if it's posted again whe
 
 test "once a rival takes a withdrawn entry's number, the entries that built on it are rejected" {
   rival = Entry { ..true_entry(12), actor: "bo" }
-  with_waiting([true_entry(12), true_entry(13)], (boss, eu) => {
+  with_chain(10, waiting: [true_entry(12), true_entry(13)], (boss, eu) => {
     expect try_withdraw(boss, true_entry(12)).status() == 200
     expect post(eu, true_entry(11)).status() == 200 and post(eu, rival).status() == 200
     expect is_conflict(post(eu, true_entry(12)), "withdrawn")
@@ -155,7 +155,7 @@ test "once a rival takes a withdrawn entry's number, the entries that built on i
 
 test "a withdrawn entry that's next and doesn't link stays withdrawn, and leaves no gap" {
   wrong_link = mislinked(true_entry(12))
-  with_waiting([copy wrong_link], (boss, eu) => {
+  with_chain(10, waiting: [copy wrong_link], (boss, eu) => {
     expect try_withdraw(boss, wrong_link).status() == 200
       and post(eu, true_entry(11)).status() == 200
     before = all_rows()
@@ -173,7 +173,7 @@ test "damage to a withdrawn entry's link, hash or number doesn't keep the true o
   ]
 
   (change, expected) = cases[each(0..cases.size)]
-  with_waiting([true_entry(12)], (boss, eu) => {
+  with_chain(10, waiting: [true_entry(12)], (boss, eu) => {
     expect try_withdraw(boss, true_entry(12)).status() == 200
     damage("update entry set {change} where seq = 12")
     for seq in [11, 12] { expect post(eu, true_entry(seq)).int_at("head.seq") == seq }
@@ -189,7 +189,7 @@ fn expect_lasting_gaps(client: TestClient, expected: Str) {
 }
 
 test "a gap that only a withdrawn entry caused is gone, for a check too, and after a restart" {
-  with_waiting([mistaken()], (boss, eu) => {
+  with_chain(10, waiting: [mistaken()], (boss, eu) => {
     expect listed_gaps(eu) == "11-11999" and try_withdraw(boss, mistaken()).status() == 200
     expect is_conflict(post(eu, mistaken()), "withdrawn")
     expect_lasting_gaps(eu, "")
@@ -200,7 +200,7 @@ test "a gap that only a withdrawn entry caused is gone, for a check too, and aft
 }
 
 test "each withdrawal leaves the gaps that the other entries cause" {
-  with_waiting([true_entry(13), true_entry(14), mistaken()], (boss, eu) => {
+  with_chain(10, waiting: [true_entry(13), true_entry(14), mistaken()], (boss, eu) => {
     expect listed_gaps(eu) == "11-12, 15-11999"
     for (sent, left) in [(mistaken(), "11-12"), (true_entry(13), "11-13"), (true_entry(14), "")] {
       expect try_withdraw(boss, sent).status() == 200
@@ -210,7 +210,7 @@ test "each withdrawal leaves the gaps that the other entries cause" {
 }
 
 test "a rejected entry's number still counts" {
-  with_waiting([mistaken()], (boss, eu) => {
+  with_chain(10, waiting: [mistaken()], (boss, eu) => {
     expect post(eu, mislinked(true_entry(11))).status() == 409
     expect try_withdraw(boss, mistaken()).status() == 200
     expect_lasting_gaps(eu, "11-11")
@@ -227,7 +227,7 @@ const damages: [Sql] = [
 
 test "a dropped entry still counts at its true number, whether it's dropped before or after" {
   (change, is_dropped_first) = (damages[each(0..damages.size)], each(true, false))
-  with_waiting([true_entry(15), mistaken()], (boss, eu) => {
+  with_chain(10, waiting: [true_entry(15), mistaken()], (boss, eu) => {
     damage("update entry set {change} where seq = 15")
     if is_dropped_first {
       start([])
@@ -243,7 +243,7 @@ test "a dropped entry still counts at its true number, whether it's dropped befo
 
 test "a damaged entry that's withdrawn as a search shows it leaves no gap" {
   change = damages[each(0..damages.size)]
-  with_waiting([mistaken()], (boss, eu) => {
+  with_chain(10, waiting: [mistaken()], (boss, eu) => {
     damage("update entry set {change} where seq = 12000")
     shown = boss.get("/entries?status=waiting")
     (seq, hash) = (shown.int_at("items.0.seq"), shown.text_at("items.0.hash"))
@@ -255,7 +255,7 @@ test "a damaged entry that's withdrawn as a search shows it leaves no gap" {
 
 test "a withdrawn entry leaves no gap though an earlier copy was dropped, but a dropped rival does" {
   (actor, left) = each(("ann", ""), ("bo", "11-12000"))
-  with_waiting([Entry { ..mistaken(), actor }], (boss, eu) => {
+  with_chain(10, waiting: [Entry { ..mistaken(), actor }], (boss, eu) => {
     damage("update entry set subject = '' where seq = 12000")
     start([])
     expect post(eu, mistaken()).status() == 202 and try_withdraw(boss, mistaken()).status() == 200
@@ -265,7 +265,7 @@ test "a withdrawn entry leaves no gap though an earlier copy was dropped, but a 
 
 test "a withdrawn entry leaves no gap though a copy with a damaged hash or number is still stored" {
   change = damages[each(1..damages.size)]
-  with_waiting([mistaken()], (boss, eu) => {
+  with_chain(10, waiting: [mistaken()], (boss, eu) => {
     damage("update entry set {change} where seq = 12000")
     expect post(eu, mistaken()).status() == 202 and try_withdraw(boss, mistaken()).status() == 200
     expect_lasting_gaps(eu, "")
@@ -273,7 +273,7 @@ test "a withdrawn entry leaves no gap though a copy with a damaged hash or numbe
 }
 
 test "an entry that another program stored still counts" {
-  with_waiting([mistaken()], (boss, eu) => {
+  with_chain(10, waiting: [mistaken()], (boss, eu) => {
     insert_waiting([true_entry(13)])
     expect try_withdraw(boss, mistaken()).status() == 200
     expect_lasting_gaps(eu, "11-12")
@@ -281,7 +281,7 @@ test "an entry that another program stored still counts" {
 }
 
 test "a withdrawal undoes damage that raised the highest number" {
-  with_waiting([true_entry(13), true_entry(15)], (boss, eu) => {
+  with_chain(10, waiting: [true_entry(13), true_entry(15)], (boss, eu) => {
     damage("update head set highest_seq = 9000")
     expect try_withdraw(boss, true_entry(13)).status() == 200
     expect_lasting_gaps(eu, "11-14")
@@ -345,7 +345,7 @@ test "whatever fails during a withdrawal, it's done whole or not at all, and a r
 }
 
 test "behind a long backlog, withdrawals get 503 within 30 s, change nothing and let reads go on" {
-  with_waiting([mistaken()], (boss, eu) => {
+  with_chain(10, waiting: [mistaken()], (boss, eu) => {
     before = all_rows()
     _ = tasks.all(
       () => { expect try_sql("select 1 from head for update", held: 33s) },

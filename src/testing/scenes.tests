@@ -7,8 +7,9 @@ import server/test_db
 import ../database
 import ../entry { Entry }
 import ../main
+import ./direct { insert_waiting }
 import ./requests { post }
-import ./samples { honest_chain }
+import ./samples { honest_chain, true_entry }
 
 pub const admin_password: Str = "the admin's password"
 
@@ -55,11 +56,14 @@ pub fn new_node(name: Str) -> TestClient {
   with_key(ask_for_key(boss, name))
 }
 
-// Starts with entries 1 to 10 verified and these waiting. The scene gets the admin and the node.
-pub fn with_waiting(waiting: [Entry], scene: fn(TestClient, TestClient)) {
+// Starts with eu's true entries 1 to `size` verified, and then has it post those that are to be
+// `waiting`. The scene gets the admin and that node.
+pub fn with_chain(size: Size, waiting: [Entry] = [], scene: fn(TestClient, TestClient)) {
   with_server(() => {
     (boss, eu) = (admin(), new_node("eu"))
-    for sent in honest_chain(10) { expect post(eu, sent).status() == 200 }
+    insert_waiting(honest_chain(size))  // Posting each would be slow for a long chain.
+    first = post(eu, true_entry(1))
+    expect first.status() == 200 and first.int_at("head.seq") == size
     for sent in waiting { expect post(eu, sent).status() == 202 }
     scene(boss, eu)
   })
