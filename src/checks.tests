@@ -3,7 +3,7 @@ import tasks
 import server/scenarios { Reply, TestClient, anonymous, start }
 import server/test_db
 import ./entry { Entry }
-import ./testing/damaging { damage, damaged_contents, drop_constraints, rewrite }
+import ./testing/damaging { any_damage, damage, rewrite }
 import ./testing/direct { all_rows, insert_waiting, try_sql }
 import ./testing/reports { findings, try_check }
 import ./testing/requests { post, sheet_rows }
@@ -262,10 +262,9 @@ test "a tail that's cut off together with the head differs from an earlier repor
 }
 
 test "an entry is altered whichever of its contents is damaged, even if they can't be read" {
-  change = damaged_contents[each(0..damaged_contents.size)]
+  change = any_damage([:altered, :unreadable])
   with_chain(3, (_, _) => {
     ann = new_auditor("ann")
-    drop_constraints()
     damage("update entry set {change} where seq = 2")
     expect findings(run(ann)) == "altered 2"
   })
@@ -291,7 +290,7 @@ test "damage to a number, a status or a hash is found" {
   (statement, expected) = cases[each(0..cases.size)]
   with_chain(3, (_, _) => {
     ann = new_auditor("ann")
-    drop_constraints()
+    damage("drop index one_verified_per_seq")
     damage(statement)
     expect findings(run(ann)) == expected
   })
@@ -301,7 +300,7 @@ test "a second verified entry for one number is stray, wherever a batch ends" {
   seq = each(ledger.batch_size - 1..=ledger.batch_size + 1)
   with_chain(ledger.batch_size + 2, (_, _) => {
     ann = new_auditor("ann")
-    drop_constraints()
+    damage("drop index one_verified_per_seq")
     insert_waiting([Entry { ..true_entry(seq), actor: "mallory" }])
     damage("update entry set status = 'verified'")
     expect findings(run(ann)) == "stray {seq}"

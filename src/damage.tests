@@ -7,26 +7,17 @@ import server/test_db
 import ./entry { Entry }
 import ./ledger { Status }
 import ./search
-import ./testing/damaging { allow_any_values, damage }
+import ./testing/damaging { Harm, any_damage, damage, damages }
 import ./testing/direct { above_ten, all_rows, stored, try_sql }
 import ./testing/reports { findings, try_check }
 import ./testing/requests {
   head_seq, is_conflict, listed_gaps, post, sheet_rows, shown, try_withdraw,
 }
 import ./testing/samples { true_entry }
-import ./testing/scenes { admin, fake_keys, new_node, with_chain, with_server }
+import ./testing/scenes { admin, fake_keys, new_node, with_chain, with_damaged, with_server }
 
 with scenarios
 with Keys, keys.KeyChecks = fake_keys()
-
-// Starts with entries 1 to 10 verified and these waiting, and then makes `change` to entry `seq`.
-fn with_damaged(waiting: [Size], seq: Size, change: Sql, scene: fn(TestClient, TestClient)) {
-  with_chain(10, waiting: waiting.map(true_entry), (boss, eu) => {
-    allow_any_values()
-    damage("update entry set {change} where seq = {seq}")
-    scene(boss, eu)
-  })
-}
 
 test "a waiting entry with an unknown action doesn't stop the chain, and can be posted again" {
   with_damaged([15], 15, "action = 'pusx'", (boss, eu) => {
@@ -43,10 +34,8 @@ test "a waiting entry with an unknown action doesn't stop the chain, and can be 
   })
 }
 
-const unreadable: [Sql] = ["action = 'pusx'", "actor = null", "details = null"]
-
 test "a waiting entry that can't be read is dropped, at startup or by a post" {
-  (change, is_restarted) = (unreadable[each(0..unreadable.size)], each(false, true))
+  (change, is_restarted) = (any_damage([:unreadable]), each(false, true))
   with_damaged([12, 13], 12, change, (_, eu) => {
     since = checkpoint()
     if is_restarted {
@@ -62,12 +51,11 @@ test "a waiting entry that can't be read is dropped, at startup or by a post" {
 }
 
 test "a waiting rival that can't be read is kept as rejected once its number is taken" {
-  change = unreadable[each(0..unreadable.size)]
+  change = any_damage([:unreadable])
   with_chain(
     10,
     waiting: [true_entry(12), Entry { ..true_entry(12), subject: "rival" }],
     (_, eu) => {
-      allow_any_values()
       damage("update entry set {change} where subject = 'rival'")
       expect post(eu, true_entry(11)).int_at("head.seq") == 12
       start([])
@@ -100,7 +88,7 @@ test "an entry with an unknown action can be rejected or withdrawn though the co
 }
 
 test "a verified entry that can't be read is still shown, and startup says which it is" {
-  with_damaged([], 5, unreadable[each(0..unreadable.size)], (boss, _) => {
+  with_damaged([], 5, any_damage([:unreadable]), (boss, _) => {
     page = boss.get("/entries")
     expect page.int_at("items.size") == 10 and page.int_at("items.4.seq") == 5
     expect page.text_at("items.4.status") == "verified"
@@ -155,18 +143,9 @@ test "a true entry is verified though its waiting copy has an unknown status" {
   })
 }
 
-fn with_unknown(waiting: [Size], seq: Size, scene: fn(TestClient, TestClient)) {
-  with_damaged(
-    waiting,
-    seq,
-    if each(true, false) { "status = 'waitinf'" } else { "status = null" },
-    scene,
-  )
-}
-
 test "an unknown status is shown as `unknown`, and the entry can't be withdrawn or posted out of turn" {
   seq = each(5, 10, 12)
-  with_unknown([12, 13], seq, (boss, eu) => {
+  with_damaged([12, 13], seq, any_damage([:unknown_status]), (boss, eu) => {
     expect shown(boss, "status=unknown") == "{seq} unknown"
     expect boss.get("/entries?status=unknown").json_at("items.0.intact") == "true"
     before = all_rows()
@@ -183,7 +162,7 @@ test "an unknown status is shown as `unknown`, and the entry can't be withdrawn 
 
 test "an entry with an unknown status isn't counted as waiting, judged or dropped" {
   rival = Entry { ..true_entry(12), actor: "bo" }
-  with_unknown([12], 12, (boss, eu) => {
+  with_damaged([12], 12, any_damage([:unknown_status]), (boss, eu) => {
     start([])
     expect listed_gaps(eu) == "11-12" and try_check(boss).int_at("waiting") == 0
     expect post(eu, true_entry(11)).int_at("head.seq") == 11
@@ -243,7 +222,6 @@ test "if the status of the head's own entry is unknown, a post gets 500 and stor
 test "a withdrawn entry's gap stays gone if its status is damaged" {
   with_chain(10, waiting: [true_entry(12), true_entry(15)], (boss, eu) => {
     expect try_withdraw(boss, true_entry(15)).status() == 200
-    allow_any_values()
     damage("update entry set status = 'withdrawm' where seq = 15")
     start([])
     expect listed_gaps(eu) == "11-11"
@@ -253,7 +231,7 @@ test "a withdrawn entry's gap stays gone if its status is damaged" {
 
 test "a download goes on showing an unknown status if the entry is verified meanwhile" {
   wanted = if each(true, false) { some(each(Status.all)) } else { none }
-  with_unknown([12, 13], 12, (_, eu) => {
+  with_damaged([12, 13], 12, any_damage([:unknown_status]), (_, eu) => {
     later = search.later_page(wanted, () => {
       for seq in [11, 12] { expect post(eu, true_entry(seq)).status() == 200 }
     })
@@ -263,51 +241,20 @@ test "a download goes on showing an unknown status if the entry is verified mean
   })
 }
 
-// Gives each column a null, a plausible wrong value, and the extremes of its type.
-fn every_damage() -> List<(Literal, Sql)> {
-  numbers: [Sql] = ["null", "0", "13", "-9223372036854775808", "9223372036854775807"]
-  texts: [Sql] = ["null", "'pusx'", "repeat('é', 20000)"]
-  times: [Sql] = ["null", "'2027-01-02'", "'-infinity'", "'infinity'"]
-  columns: [(Literal, [Sql])] = [
-    ("seq", numbers),
-    ("prev_hash", texts),
-    ("node", texts),
-    ("action", texts),
-    ("actor", texts),
-    ("subject", texts),
-    ("details", texts),
-    ("occurred_at", times),
-    ("hash", texts),
-    ("received_at", times),
-    ("status", ["null", "'waitinf'", "''"]),
-    ("withdrawal", numbers),
-    ("prior_status", ["null", "'waitinf'"]),
-  ]
-
-  var changes = List<(Literal, Sql)>()
-  for (column, values) in columns {
-    for value in values { changes.push((column, "{Sql.name(column)} = {value}")) }
-  }
-
-  changes
-}
-
-fn any_damage() -> (Literal, Sql) { every_damage()[each(0..every_damage().size)] }
-
 test "damage is tried in each of an entry's columns, apart from its key" {
   with_server(() => {
     for row in test_db.rows("""
       select column_name::text from information_schema.columns
       where table_name = 'entry' and column_name <> 'id'
       """) {
-      expect every_damage().any(((column, _)) => row[0] == "{column}")
+      expect damages.any(((column, _, _)) => row[0] == "{column}")
     }
   })
 }
 
 test "no damage to a waiting entry keeps the service from starting, or a true entry out" {
   set_time_limit(5m)
-  (change, is_restarted) = (any_damage().1, each(false, true))
+  (change, is_restarted) = (any_damage(Harm.all), each(false, true))
   with_damaged([12, 13], 12, change, (boss, eu) => {
     if is_restarted { start([]) }
     for seq in [11, 12] { expect post(eu, true_entry(seq)).status() == 200 }
@@ -320,13 +267,12 @@ test "no damage to a waiting entry keeps the service from starting, or a true en
 
 test "whatever the damage to a verified entry, startup changes nothing" {
   set_time_limit(5m)
-  (column, change) = any_damage()
-  with_damaged([12], 5, change, (_, _) => {
+  harm = each(Harm.all)
+  with_damaged([12], 5, any_damage([harm]), (_, _) => {
     kill()
     (before, since) = (all_rows(), checkpoint())
     start([])
-    is_harmless = column is "received_at" | "withdrawal" | "prior_status"
-    expect since.exit_codes().has(1) != is_harmless and all_rows() == before
+    expect since.exit_codes().has(1) == (harm is not :harmless) and all_rows() == before
   })
 }
 
@@ -396,9 +342,8 @@ fn hashes_found(client: TestClient, query: Str) -> List<Text> {
 
 test "whatever the damage, searches and spreadsheets show each entry once, and under one status" {
   set_time_limit(5m)
-  change = any_damage().1
+  change = any_damage(Harm.all)
   with_every_status((boss, _) => {
-    allow_any_values()
     damage("update entry set {change} where (seq in (2, 4, 6) or subject = 'rival@3')")
     hashes = test_db.rows("select hash from entry").map(row => copy row[0] else "").sorted()
     expect hashes_found(boss, "limit=2").sorted() == hashes

@@ -1,7 +1,7 @@
 import keys
 import server/scenarios { checkpoint, kill, start }
 import server/test_db
-import ./testing/damaging { damage, rewrite }
+import ./testing/damaging { any_damage, damage, rewrite }
 import ./testing/direct { all_rows, insert_waiting, stored }
 import ./testing/requests { head_seq, listed_gaps, post }
 import ./testing/samples { honest_chain, mislinked }
@@ -74,17 +74,12 @@ test "an entry that's damaged while it waits never joins the chain" {
   })
 }
 
-// The first is slightly wrong, and no Moment can hold the others.
-const damaged_times: [Str] = [
-  "2027-01-01T00:00:02.000001Z", "infinity", "-infinity", "200000-01-01",
-]
-
-test "a waiting entry whose time is damaged is dropped, at startup or by a post" {
-  (time, is_restarted) = (damaged_times[each(0..4)], each(false, true))
+test "a waiting entry whose contents are altered is dropped, at startup or by a post" {
+  (change, is_restarted) = (any_damage([:altered]), each(false, true))
   with_server(() => {
     (eu, entries) = (new_node("eu"), honest_chain(3))
     for at in [1, 2] { _ = post(eu, entries[at]) }
-    damage("update entry set occurred_at = {time}::text::timestamptz where seq = 2")
+    damage("update entry set {change} where seq = 2")
     if is_restarted {
       start([])
       expect stored() == "3 waiting"
@@ -114,17 +109,11 @@ test "a time that can't be read doesn't stop searches or downloads" {
 }
 
 test "posting an entry again replaces its damaged copy" {
-  damages: [Sql] = [
-    "update entry set actor = 'mallory'",
-    "update entry set prev_hash = ''",
-    "update entry set occurred_at = 'infinity'",
-  ]
-
-  statement = damages[each(0..3)]
+  change = any_damage([:altered, :unlinked])
   with_server(() => {
     (eu, entries) = (new_node("eu"), honest_chain(2))
     _ = post(eu, entries[1])
-    damage(statement)
+    damage("update entry set {change}")
     since = checkpoint()
     expect post(eu, entries[1]).status() == 202 and stored() == "2 waiting"
     expect since.was_logged("dropped entry 2")

@@ -5,7 +5,7 @@ import random
 import server/scenarios { kill, start }
 import server/test_db
 import ./entry { Entry }
-import ./testing/damaging { allow_any_values, damage }
+import ./testing/damaging { damage }
 import ./testing/requests { head_seq, listed_gaps, post, try_withdraw }
 import ./testing/samples { honest_chain, mislinked }
 import ./testing/scenes { admin, fake_keys, new_node, with_server }
@@ -168,7 +168,6 @@ fn Model.damage(edit self, choice: u8, fault: Fault) {
 // Takes each step on both the server and the model, and returns the model.
 fn compare(steps: [Step]) -> Model {
   (boss, eu, us) = (admin(), new_node("eu"), new_node("us"))
-  allow_any_values()
   var model = Model {}
   for step in steps {
     var new: Entry? = none

@@ -3,7 +3,7 @@ import keys
 import server/scenarios { TestClient, anonymous }
 import server/test_db
 import ./entry { Entry }
-import ./testing/damaging { damage, damaged_contents, drop_constraints }
+import ./testing/damaging { any_damage, damage }
 import ./testing/direct { insert_waiting }
 import ./testing/requests { post, sheet_rows, try_withdraw }
 import ./testing/samples { honest_chain, mislinked, true_entry }
@@ -227,11 +227,10 @@ test "a damaged entry is shown as not intact, whatever its status" {
 }
 
 test "damage to any of an entry's contents is shown, even if they can't be read" {
-  change = damaged_contents[each(0..damaged_contents.size)]
+  change = any_damage([:altered, :unreadable])
   with_server(() => {
     (eu, ann) = (new_node("eu"), new_auditor("ann"))
     for sent in honest_chain(2) { _ = post(eu, sent) }
-    drop_constraints()
     damage("update entry set {change} where seq = 1")
     expect intact_column(ann) == "false true"
   })

@@ -7,7 +7,7 @@ import server/test_db
 import ./database
 import ./entry { Entry }
 import ./main
-import ./testing/damaging { allow_any_values, damage, damaged_contents }
+import ./testing/damaging { any_damage, damage }
 import ./testing/direct { above_ten, all_rows, insert_waiting, stored, try_sql }
 import ./testing/reports { try_check }
 import ./testing/requests {
@@ -103,10 +103,9 @@ test "only the admin withdraws, only what's waiting, and a refusal changes nothi
 }
 
 test "a damaged entry can be withdrawn, is never dropped, and doesn't keep the true one out" {
-  change = damaged_contents[each(0..damaged_contents.size)]
+  change = any_damage([:altered, :unreadable])
   with_chain(10, waiting: [true_entry(12)], (boss, eu) => {
     _ = new_node("us")
-    allow_any_values()
     damage("update entry set {change} where seq = 12")
     expect try_withdraw(boss, true_entry(12)).status() == 200
     expect is_conflict(post(eu, true_entry(12)), "withdrawn")
@@ -217,16 +216,8 @@ test "a rejected entry's number still counts" {
   })
 }
 
-const damages: [Sql] = [
-  "actor = 'mallory'",
-  "hash = repeat('f', 64)",
-  "seq = 12",
-  "seq = 9000",
-  "seq = 20000",
-]
-
 test "a dropped entry still counts at its true number, whether it's dropped before or after" {
-  (change, is_dropped_first) = (damages[each(0..damages.size)], each(true, false))
+  (change, is_dropped_first) = (any_damage([:altered, :renamed]), each(true, false))
   with_chain(10, waiting: [true_entry(15), mistaken()], (boss, eu) => {
     damage("update entry set {change} where seq = 15")
     if is_dropped_first {
@@ -242,7 +233,7 @@ test "a dropped entry still counts at its true number, whether it's dropped befo
 }
 
 test "a damaged entry that's withdrawn as a search shows it leaves no gap" {
-  change = damages[each(0..damages.size)]
+  change = any_damage([:altered, :renamed])
   with_chain(10, waiting: [mistaken()], (boss, eu) => {
     damage("update entry set {change} where seq = 12000")
     shown = boss.get("/entries?status=waiting")
@@ -264,7 +255,7 @@ test "a withdrawn entry leaves no gap though an earlier copy was dropped, but a 
 }
 
 test "a withdrawn entry leaves no gap though a copy with a damaged hash or number is still stored" {
-  change = damages[each(1..damages.size)]
+  change = any_damage([:renamed])
   with_chain(10, waiting: [mistaken()], (boss, eu) => {
     damage("update entry set {change} where seq = 12000")
     expect post(eu, mistaken()).status() == 202 and try_withdraw(boss, mistaken()).status() == 200

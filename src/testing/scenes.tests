@@ -1,12 +1,14 @@
 // Starts the real server beside a database of its own, and makes its clients.
 import json
 import keys { FakeKeys }
+import sql
 import server/db { Schema }
 import server/scenarios { Reply, TestClient, anonymous, as_user }
 import server/test_db
 import ../database
 import ../entry { Entry }
 import ../main
+import ./damaging { damage }
 import ./direct { insert_waiting }
 import ./requests { post }
 import ./samples { honest_chain, true_entry }
@@ -65,6 +67,14 @@ pub fn with_chain(size: Size, waiting: [Entry] = [], scene: fn(TestClient, TestC
     first = post(eu, true_entry(1))
     expect first.status() == 200 and first.int_at("head.seq") == size
     for sent in waiting { expect post(eu, sent).status() == 202 }
+    scene(boss, eu)
+  })
+}
+
+// Starts with entries 1 to 10 verified and these waiting, and then makes `change` to entry `seq`.
+pub fn with_damaged(waiting: [Size], seq: Size, change: Sql, scene: fn(TestClient, TestClient)) {
+  with_chain(10, waiting: waiting.map(true_entry), (boss, eu) => {
+    damage("update entry set {change} where seq = {seq}")
     scene(boss, eu)
   })
 }
