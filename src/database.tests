@@ -1,12 +1,13 @@
 import keys
 import sql
-import server/scenarios
+import server/scenarios { TestClient }
 import server/test_db
 import ./entry { Entry }
-import ./testing/direct { insert_waiting, stored, try_sql }
-import ./testing/requests { head_seq, post }
-import ./testing/samples { honest_chain, mislinked }
-import ./testing/scenes { fake_keys, new_node, with_server }
+import ./testing/damaging { damage, damages }
+import ./testing/direct { above_ten, insert_waiting, insertion_of, stored, try_sql }
+import ./testing/requests { expect_lasting_gaps, head_seq, listed_gaps, post, try_withdraw }
+import ./testing/samples { honest_chain, mislinked, mistaken, true_entry }
+import ./testing/scenes { admin, fake_keys, new_node, with_chain, with_server }
 
 with scenarios
 with Keys, keys.KeyChecks = fake_keys()
@@ -161,4 +162,71 @@ fn try_verifying(up_to: Int, head_at: Int) -> Bool {
     with verified as (update entry set status = 'verified' where seq <= {up_to} returning seq, hash)
     update head set (seq, highest_seq, hash) = (select seq, seq, hash from verified where seq = {head_at})
     """)
+}
+
+// A failing disk changes a row and leaves the table's constraints as they were.
+test "an entry with an unknown action can be rejected or withdrawn though the constraint is in force" {
+  (rival, is_withdrawn) = (Entry { ..true_entry(12), subject: "rival" }, each(false, true))
+  with_chain(10, waiting: [true_entry(12), copy rival], (boss, eu) => {
+    damage("""
+      do $$
+      declare rule text := (
+        select pg_get_constraintdef(oid) from pg_constraint where conname = 'entry_action_check');
+      begin
+        alter table entry drop constraint entry_action_check;
+        update entry set action = 'pusx' where subject = 'rival';
+        execute 'alter table entry add constraint entry_action_check ' || rule || ' not valid';
+      end $$
+      """)
+
+    expect not try_sql("update entry set action = 'pusx' where seq = 12 and subject <> 'rival'")
+    if is_withdrawn { expect try_withdraw(boss, rival).status() == 200 }
+    expect post(eu, true_entry(11)).status() == 200
+    expect above_ten()
+      == "11 verified, 12 verified, 12 {if is_withdrawn { "withdrawn" } else { "rejected" }}"
+  })
+}
+
+test "damage is tried in each of an entry's columns, apart from its key" {
+  with_server(() => {
+    for row in test_db.rows("""
+      select column_name::text from information_schema.columns
+      where table_name = 'entry' and column_name <> 'id'
+      """) {
+      expect damages.any(((column, _, _)) => row[0] == "{column}")
+    }
+  })
+}
+
+// Starts on a database from before withdrawals, in which the chain is empty and these entries wait.
+// Each is stored with the actor "ann", so one that has another is damaged.
+fn with_old_database(waiting: [Entry], highest: Int, scene: fn(TestClient)) {
+  steps = Migrations.steps
+  first_new = steps.find_where(step => step.statement().with_placeholders().contains("'withdrawn'"))
+    else panic("a step adds that status")
+  inserts: [Sql] = [
+    "insert into node values ('eu')",
+    "update head set highest_seq = {highest}",
+    insertion_of(waiting),
+    "update entry set actor = 'ann'",
+  ]
+
+  with_server(steps[..first_new], inserts, () => scene(admin()))
+}
+
+test "in an older database, waiting entries count, even one that the first startup drops" {
+  damaged = Entry { ..true_entry(15), actor: "bo" }
+  with_old_database([true_entry(13), damaged, mistaken()], 12_000, boss => {
+    expect listed_gaps(boss) == "1-12, 14-11999" and try_withdraw(boss, mistaken()).status() == 200
+    expect_lasting_gaps(boss, "1-12, 14-15")
+  })
+}
+
+// Entry 15 was dropped before the upgrade.
+test "in an older database, a dropped entry only counts if its number was the highest" {
+  (waiting, highest, left) = each((true_entry(13), 15, "1-15"), (mistaken(), 12_000, ""))
+  with_old_database([copy waiting], highest, boss => {
+    expect try_withdraw(boss, waiting).status() == 200
+    expect_lasting_gaps(boss, left)
+  })
 }

@@ -2,7 +2,7 @@ import keys
 import tasks
 import server/scenarios { anonymous, kill, start }
 import ./testing/damaging { damage }
-import ./testing/direct { insert_waiting, stored }
+import ./testing/direct { stored }
 import ./testing/requests { head_seq, listed_gaps, post }
 import ./testing/samples { honest_chain, mislinked }
 import ./testing/scenes {
@@ -128,25 +128,6 @@ test "an entry that arrives as the gap before it is filled isn't left waiting" {
     statuses = simulate(only: [], () => tasks.map_index(3, at => post(eu, entries[at]).status()))
     expect statuses[0] == 200 and statuses.all(status => status is 200 | 202)
     expect head_seq(eu) == 3 and stored() == "1 verified, 2 verified, 3 verified"
-  })
-}
-
-test "whatever fails during recovery, it's done whole or not at all" {
-  set_time_limit(5m)
-  with_server(() => {
-    (eu, entries) = (new_node("eu"), honest_chain(4))
-    _ = post(eu, entries[0])
-    kill()
-    insert_waiting(entries[1..])
-    damage("update entry set actor = 'mallory' where seq = 3")
-    recovered = "1 verified, 2 verified, 4 waiting"
-    simulate(() => {
-      start([])
-      expect stored() == recovered or stored() == "1 verified, 2 waiting, 3 waiting, 4 waiting"
-    })
-
-    start([])
-    expect stored() == recovered and head_seq(eu) == 2 and listed_gaps(eu) == "3-3"
   })
 }
 

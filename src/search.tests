@@ -1,13 +1,16 @@
 import json
 import keys
-import server/scenarios { TestClient, anonymous }
+import server/scenarios { TestClient, anonymous, start }
 import server/test_db
 import ./entry { Entry }
-import ./testing/damaging { any_damage, damage }
-import ./testing/direct { insert_waiting }
-import ./testing/requests { post, sheet_rows, try_withdraw }
+import ./testing/damaging { Harm, any_damage, damage }
+import ./testing/direct { insert_waiting, stored }
+import ./testing/reports { findings, try_check }
+import ./testing/requests { head_seq, post, sheet_rows, shown, try_withdraw }
 import ./testing/samples { honest_chain, mislinked, true_entry }
-import ./testing/scenes { admin, fake_keys, new_auditor, new_node, with_chain, with_server }
+import ./testing/scenes {
+  admin, fake_keys, new_auditor, new_node, with_chain, with_damaged, with_server,
+}
 
 with scenarios
 with Keys, keys.KeyChecks = fake_keys()
@@ -236,6 +239,141 @@ test "damage to any of an entry's contents is shown, even if they can't be read"
   })
 }
 
+test "a verified entry that can't be read is still shown" {
+  with_damaged([], 5, any_damage([:unreadable]), (boss, _) => {
+    page = boss.get("/entries")
+    expect page.int_at("items.size") == 10 and page.int_at("items.4.seq") == 5
+    expect page.text_at("items.4.status") == "verified"
+      and page.json_at("items.4.intact") == "false"
+  })
+}
+
+test "a text that's null is left out of a search, and is empty in a spreadsheet" {
+  with_damaged([], 5, "actor = null", (boss, _) => {
+    page = boss.get("/entries")
+    expect page.text_at("items.4.status") == "verified"
+      and page.json_at("items.4.intact") == "false"
+    expect not page.json_at("items.4").contains(`"actor"`)
+
+    rows = sheet_rows(boss, "")
+    expect rows[0][5] == "actor" and rows[5][5] == "" and rows[5].last() == "false"
+  })
+}
+
+// The rival's number is taken by the time that it's judged, so it's kept for good.
+test "a time that can't be read doesn't stop searches or downloads" {
+  with_server(() => {
+    (eu, ann, entries) = (new_node("eu"), new_auditor("ann"), honest_chain(2))
+    _ = post(eu, entries[1])
+    _ = post(eu, Entry { ..copy entries[1], actor: "mallory" })
+    damage("update entry set occurred_at = 'infinity' where actor = 'mallory'")
+    damage("update entry set received_at = '-infinity' where actor = 'ann'")
+    expect post(eu, entries[0]).int_at("head.seq") == 2
+    expect stored() == "1 verified, 2 verified, 2 rejected"
+
+    listed = ann.get("/entries")
+    expect listed.text_at("items.1.received_at") == "-000999-01-01T00:00:00.000Z"
+    expect listed.text_at("items.2.occurred_at") == "+011000-01-01T00:00:00.000Z"
+    expect ann.get("/entries.csv").body.lines().size == 4
+  })
+}
+
+test "a waiting entry whose number is null is shown last as 0, and waits for good" {
+  with_damaged([12, 13], 12, "seq = null", (boss, eu) => {
+    start([])
+    expect shown(boss, "").ends_with("10 verified, 13 waiting, 0 waiting")
+    expect boss.get("/entries").json_at("items.11.intact") == "false"
+    expect sheet_rows(boss, "")[12].last() == "false"
+
+    for seq in [11, 12] { expect post(eu, true_entry(seq)).status() == 200 }
+    expect head_seq(eu) == 13
+    report = try_check(boss)
+    expect report.text_at("verdict") == "unbroken"
+    expect report.int_at("gaps") == 0 and report.int_at("waiting") == 1
+  })
+}
+
+fn verified(numbers: [Int]) -> Text { numbers.map(seq => "{seq} verified").join(", ") }
+
+test "entries above a head that was set back are still shown as verified" {
+  with_chain(10, (boss, _) => {
+    damage("update head set seq = 5, hash = {true_entry(5).hash()}")
+    for query in ["", "status=verified"] {
+      expect shown(boss, query) == verified([1, 2, 3, 4, 5, 6, 7, 8, 9, 10])
+    }
+
+    expect shown(boss, "status=waiting") == ""
+    expect findings(try_check(boss)) == "stray 6, stray 7, stray 8, stray 9, stray 10"
+  })
+}
+
+test "a verified entry whose number was raised is still shown as verified" {
+  with_damaged([], 5, "seq = 500", (boss, _) => {
+    expect shown(boss, "status=verified") == verified([1, 2, 3, 4, 6, 7, 8, 9, 10, 500])
+    expect boss.get("/entries?status=verified").json_at("items.9.intact") == "false"
+    expect sheet_rows(boss, "status=verified")[10].last() == "false"
+  })
+}
+
+test "searches show every entry though one has an unknown status, and a check notices it" {
+  with_damaged([12, 13], 5, "status = 'verifiec'", (boss, _) => {
+    for query in ["", "node=eu"] {
+      expect boss.get("/entries?{query}").int_at("items.size") == 12
+      expect sheet_rows(boss, query).size == 1 + 12
+    }
+
+    expect try_check(boss).text_at("verdict") == "broken"
+  })
+}
+
+// Leaves entries of every kind, each with a subject of its own. Entry 3 was withdrawn and brought
+// back.
+fn with_every_status(scene: fn(TestClient, TestClient)) {
+  with_server(() => {
+    (boss, eu) = (admin(), new_node("eu"))
+    for seq in [1, 3, 4, 5, 6, 7] { _ = post(eu, true_entry(seq)) }
+    for seq in [3, 4] { _ = try_withdraw(boss, true_entry(seq)) }
+    for seq in [2, 3] { _ = post(eu, true_entry(seq)) }
+    for seq in [3, 5] {
+      _ = post(eu, Entry { ..true_entry(seq), subject: "rival@{seq}" })
+    }
+
+    expect stored()
+      == "1 verified, 2 verified, 3 verified, 3 rejected, 4 withdrawn, 5 waiting, 5 waiting, 6 waiting, 7 waiting"
+    scene(boss, eu)
+  })
+}
+
+// Those of these entries that a search for `wanted` should show.
+fn having(wanted: Status?, entries: Str) -> Text {
+  entries.split_text(", ").filter(found => found.ends_with(wanted?.name else "")).join(", ")
+}
+
+// The hash of each entry that a search gives, however many pages that takes.
+fn hashes_found(client: TestClient, query: Str) -> List<Text> {
+  var hashes = List<Text>(), path = "/entries?{query}"
+  loop {
+    page = json.parse(client.get(path).body)
+    for item in page.at("items").items() { hashes.push(item.at("hash").opt_text() else "") }
+    path = "/entries?{query}&after={page.at("next").opt_text() else return hashes}"
+  }
+}
+
+test "whatever the damage, searches and spreadsheets show each entry once, and under one status" {
+  set_time_limit(5m)
+  change = any_damage(Harm.all)
+  with_every_status((boss, _) => {
+    damage("update entry set {change} where (seq in (2, 4, 6) or subject = 'rival@3')")
+    hashes = test_db.rows("select hash from entry").map(row => copy row[0] else "").sorted()
+    expect hashes_found(boss, "limit=2").sorted() == hashes
+
+    everything = shown(boss, "")
+    for status in Status.all {
+      expect shown(boss, "status={status}") == having(status, everything)
+    }
+  })
+}
+
 test "an entry's text can't run as a formula, or break out of its cell" {
   with_server(() => {
     sly = Entry { ..copy honest_chain(1)[0], actor: "=1+1", details: "a,\"b\"\nc" }
@@ -260,7 +398,7 @@ test "a spreadsheet may put a quote inside a cell, but a search gives the text e
 }
 
 // Begins a download, calls `meanwhile`, and returns what the download's next page would then show.
-pub fn later_page(status: Status?, meanwhile: fn()) -> Text {
+fn later_page(status: Status?, meanwhile: fn()) -> Text {
   with db.Pool = db.new_pool(), db.Db = test_db.of_scene() {
     (search, wanted) = (Search { status }, db.PageRequest { limit: 50 })
     (_, began) = read_page(search, none, wanted)
@@ -313,6 +451,49 @@ test "a download's later pages ignore entries being withdrawn and brought back m
     later = later_page(status, () => {
       for sent in entries[4..6] { expect try_withdraw(boss, sent).status() == 200 }
       for sent in entries[2..5] { expect post(eu, sent).status() == 200 }
+    })
+
+    expect later == expected
+  })
+}
+
+test "a download goes on showing an unknown status if the entry is verified meanwhile" {
+  wanted = if each(true, false) { some(each(Status.all)) } else { none }
+  with_damaged([12, 13], 12, any_damage([:unknown_status]), (_, eu) => {
+    later = later_page(wanted, () => {
+      for seq in [11, 12] { expect post(eu, true_entry(seq)).status() == 200 }
+    })
+
+    expect later
+      == having(wanted, "{verified([1, 2, 3, 4, 5, 6, 7, 8, 9, 10])}, 12 unknown, 13 waiting")
+  })
+}
+
+// Moves the head, or an entry of each kind, to where its status says that it can't be.
+const displacements: [Sql] = [
+  "update head set seq = 0, hash = repeat('0', 64)",
+  "update head set seq = 1, hash = (select hash from entry where seq = 1)",
+  "update head set seq = 9000, highest_seq = 9000",
+  "update entry set seq = 500 where seq = 2",
+  "update entry set seq = 500 where subject = 'left-pad@3'",
+  "update entry set seq = 500 where subject = 'rival@3'",
+  "update entry set seq = 500 where seq = 4",
+  "update entry set seq = 1 where seq = 4",
+  "update entry set seq = 1 where seq = 7",
+]
+
+test "wherever the head or an entry is moved, a download shows the statuses that were stored as it began" {
+  set_time_limit(5m)
+  statement = displacements[each(0..displacements.size)]
+  wanted = if each(true, false) { some(each(Status.all)) } else { none }
+  with_every_status((boss, eu) => {
+    damage(statement)
+    expected = having(wanted, stored())
+    expect shown(boss, "status={wanted?.name else ""}") == expected
+
+    later = later_page(wanted, () => {
+      _ = try_withdraw(boss, true_entry(6))
+      for seq in [4, 6, 8] { _ = post(eu, true_entry(seq)) }
     })
 
     expect later == expected

@@ -37,8 +37,10 @@ pub fn try_sql(statement: Sql, held: Duration = 0s) -> Bool {
 }
 
 // Stores entries, in order, as if their posts had been cut off before they were judged.
-pub fn insert_waiting(entries: [Entry]) {
-  expect try_sql("""
+pub fn insert_waiting(entries: [Entry]) { expect try_sql(insertion_of(entries)) }
+
+pub fn insertion_of(entries: [Entry]) -> Sql {
+  """
     insert into entry (seq, prev_hash, node, action, actor, subject, details, occurred_at, hash)
     select * from unnest(
       {entries.map(sent => sent.seq)}::int8[],
@@ -50,5 +52,5 @@ pub fn insert_waiting(entries: [Entry]) {
       {entries.map(sent => copy sent.details)}::text[],
       {entries.map(sent => sent.occurred_at)}::timestamptz[],
       {entries.map(sent => sent.hash())}::text[])
-    """)
+    """
 }

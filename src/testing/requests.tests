@@ -1,7 +1,7 @@
 // Calls to the server's routes for entries, with their replies in forms that are easy to compare.
 import csv
 import json
-import server/scenarios { Reply, TestClient }
+import server/scenarios { Reply, TestClient, start }
 import server/sheets
 import ../entry { Entry }
 
@@ -54,4 +54,11 @@ pub fn shown(client: TestClient, query: Str) -> Text {
   expect sheet_rows(client, query)[1..].map(cells => "{csv.unescape_formula(cells[0])} {cells[1]}")
     == listed
   listed.join(", ")
+}
+
+// The gaps are these, and still are after a restart.
+pub fn expect_lasting_gaps(client: TestClient, expected: Str) {
+  expect listed_gaps(client) == expected
+  start([])
+  expect listed_gaps(client) == expected
 }

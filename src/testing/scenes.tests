@@ -18,13 +18,10 @@ pub const admin_password: Str = "the admin's password"
 // The test database accepts any client, so its password is empty.
 pub fn fake_keys() -> FakeKeys { FakeKeys.with_keys([("DATABASE_URL", "".bytes)]) }
 
-pub fn with_server(scene: fn()) {
-  test_db.run(
-    main.main,
-    database.Migrations.steps,
-    settings: ["ADMIN_NAME=admin", "ADMIN_PASSWORD={admin_password}"],
-    scene,
-  )
+// The database has had `steps` and then `inserts` run on it. The server runs any other steps.
+pub fn with_server(steps: [db.Step] = database.Migrations.steps, inserts: [Sql] = [], scene: fn()) {
+  settings: [Str] = ["ADMIN_NAME=admin", "ADMIN_PASSWORD={admin_password}"]
+  test_db.run(main.main, steps, settings: settings, inserts: inserts, scene)
 }
 
 pub fn try_login(name: Str, password: Str) -> Reply {

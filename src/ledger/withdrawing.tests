@@ -1,22 +1,15 @@
-// Withdrawals, as the admin, an auditor and a node see them.
 import keys
-import sql
 import tasks
-import server/scenarios { TestClient, anonymous, start }
-import server/test_db
-import ./database
-import ./entry { Entry }
-import ./main
-import ./testing/damaging { any_damage, damage }
-import ./testing/direct { above_ten, all_rows, insert_waiting, stored, try_sql }
-import ./testing/reports { try_check }
-import ./testing/requests {
-  head_seq, is_conflict, listed_gaps, post, sheet_rows, try_withdraw, try_withdraw_pair,
+import server/scenarios { anonymous, start }
+import ../testing/damaging { any_damage, damage }
+import ../testing/direct { above_ten, all_rows, insert_waiting, stored, try_sql }
+import ../testing/reports { try_check }
+import ../testing/requests {
+  expect_lasting_gaps, head_seq, is_conflict, listed_gaps, post, sheet_rows, try_withdraw,
+  try_withdraw_pair,
 }
-import ./testing/samples { honest_chain, mislinked, mistaken, true_entry }
-import ./testing/scenes {
-  admin, admin_password, fake_keys, new_auditor, new_node, with_chain, with_server,
-}
+import ../testing/samples { honest_chain, mislinked, mistaken, true_entry }
+import ../testing/scenes { admin, fake_keys, new_auditor, new_node, with_chain, with_server }
 
 with scenarios
 with Keys, keys.KeyChecks = fake_keys()
@@ -181,12 +174,6 @@ test "damage to a withdrawn entry's link, hash or number doesn't keep the true o
   })
 }
 
-fn expect_lasting_gaps(client: TestClient, expected: Str) {
-  expect listed_gaps(client) == expected
-  start([])
-  expect listed_gaps(client) == expected
-}
-
 test "a gap that only a withdrawn entry caused is gone, for a check too, and after a restart" {
   with_chain(10, waiting: [mistaken()], (boss, eu) => {
     expect listed_gaps(eu) == "11-11999" and try_withdraw(boss, mistaken()).status() == 200
@@ -260,6 +247,16 @@ test "a withdrawn entry leaves no gap though a copy with a damaged hash or numbe
     damage("update entry set {change} where seq = 12000")
     expect post(eu, mistaken()).status() == 202 and try_withdraw(boss, mistaken()).status() == 200
     expect_lasting_gaps(eu, "")
+  })
+}
+
+test "a withdrawn entry's gap stays gone if its status is damaged" {
+  with_chain(10, waiting: [true_entry(12), true_entry(15)], (boss, eu) => {
+    expect try_withdraw(boss, true_entry(15)).status() == 200
+    damage("update entry set status = 'withdrawm' where seq = 15")
+    start([])
+    expect listed_gaps(eu) == "11-11"
+    expect try_withdraw(boss, true_entry(12)).status() == 200 and listed_gaps(eu) == ""
   })
 }
 
@@ -352,42 +349,5 @@ test "behind a long backlog, withdrawals get 503 within 30 s, change nothing and
     )
 
     expect all_rows() == before and try_withdraw(boss, mistaken()).status() == 200
-  })
-}
-
-// Starts on a database from before withdrawals, in which the chain is empty and these entries wait.
-// Each is stored with the actor "ann", so one that has another is damaged.
-fn with_old_database(waiting: [Entry], highest: Int, scene: fn(TestClient)) {
-  old_steps = database.Migrations.steps[..22]  // up to "report_stays"
-  settings: [Str] = ["ADMIN_NAME=admin", "ADMIN_PASSWORD={admin_password}"]
-  var inserts: List<Sql> = [
-    "insert into node values ('eu')",
-    "update head set highest_seq = {highest}",
-  ]
-  for sent in waiting {
-    inserts.push("""
-      insert into entry (seq, prev_hash, node, action, actor, subject, details, occurred_at, hash)
-      values ({sent.seq}, {sent.prev_hash}, 'eu', 'push', 'ann', {sent.subject}, '',
-        {sent.occurred_at}, {sent.hash()})
-      """)
-  }
-
-  test_db.run(main.main, old_steps, settings: settings, inserts: inserts, () => scene(admin()))
-}
-
-test "in an older database, waiting entries count, even one that the first startup drops" {
-  damaged = Entry { ..true_entry(15), actor: "bo" }
-  with_old_database([true_entry(13), damaged, mistaken()], 12_000, boss => {
-    expect listed_gaps(boss) == "1-12, 14-11999" and try_withdraw(boss, mistaken()).status() == 200
-    expect_lasting_gaps(boss, "1-12, 14-15")
-  })
-}
-
-// Entry 15 was dropped before the upgrade.
-test "in an older database, a dropped entry only counts if its number was the highest" {
-  (waiting, highest, left) = each((true_entry(13), 15, "1-15"), (mistaken(), 12_000, ""))
-  with_old_database([copy waiting], highest, boss => {
-    expect try_withdraw(boss, waiting).status() == 200
-    expect_lasting_gaps(boss, left)
   })
 }

@@ -1,11 +1,11 @@
 import keys
 import server/scenarios { checkpoint, kill, start }
-import server/test_db
-import ./testing/damaging { any_damage, damage, rewrite }
-import ./testing/direct { all_rows, insert_waiting, stored }
-import ./testing/requests { head_seq, listed_gaps, post }
-import ./testing/samples { honest_chain, mislinked }
-import ./testing/scenes { fake_keys, new_auditor, new_node, with_server }
+import ../testing/damaging { Harm, any_damage, damage, rewrite }
+import ../testing/direct { above_ten, all_rows, insert_waiting, stored }
+import ../testing/reports { try_check }
+import ../testing/requests { head_seq, listed_gaps, post }
+import ../testing/samples { honest_chain, mislinked, true_entry }
+import ../testing/scenes { fake_keys, new_node, with_damaged, with_server }
 
 with scenarios
 with Keys, keys.KeyChecks = fake_keys()
@@ -42,38 +42,6 @@ test "recovery moves the head over whole entries, and rechecks those far beyond 
   })
 }
 
-test "an entry whose number was damaged is a gap at its true number alone" {
-  with_server(() => {
-    eu = new_node("eu")
-    _ = post(eu, honest_chain(2)[1])
-    damage("update entry set seq = 9000")
-    start([])
-    expect stored() == "" and listed_gaps(eu) == "1-2"
-  })
-}
-
-test "a number that's damaged while the server runs makes no false gap" {
-  damaged_seq = each(1, 9000)
-  with_server(() => {
-    (eu, entries) = (new_node("eu"), honest_chain(7))
-    for seq in [1, 2, 3, 5] { _ = post(eu, entries[seq - 1]) }
-    damage("update entry set seq = {damaged_seq} where seq = 5")
-    expect post(eu, entries[6]).status() == 202 and listed_gaps(eu) == "4-6"
-    start([])
-    expect listed_gaps(eu) == "4-6"
-  })
-}
-
-test "an entry that's damaged while it waits never joins the chain" {
-  with_server(() => {
-    (eu, entries) = (new_node("eu"), honest_chain(3))
-    for at in [1, 2] { _ = post(eu, entries[at]) }
-    damage("update entry set actor = 'mallory' where seq = 2")
-    expect post(eu, entries[0]).int_at("head.seq") == 1 and listed_gaps(eu) == "2-2"
-    expect post(eu, entries[1]).int_at("head.seq") == 3
-  })
-}
-
 test "a waiting entry whose contents are altered is dropped, at startup or by a post" {
   (change, is_restarted) = (any_damage([:altered]), each(false, true))
   with_server(() => {
@@ -90,99 +58,36 @@ test "a waiting entry whose contents are altered is dropped, at startup or by a 
   })
 }
 
-// The rival's number is taken by the time that it's judged, so it's kept for good.
-test "a time that can't be read doesn't stop searches or downloads" {
-  with_server(() => {
-    (eu, ann, entries) = (new_node("eu"), new_auditor("ann"), honest_chain(2))
-    _ = post(eu, entries[1])
-    _ = post(eu, Entry { ..copy entries[1], actor: "mallory" })
-    damage("update entry set occurred_at = 'infinity' where actor = 'mallory'")
-    damage("update entry set received_at = '-infinity' where actor = 'ann'")
-    expect post(eu, entries[0]).int_at("head.seq") == 2
-    expect stored() == "1 verified, 2 verified, 2 rejected"
-
-    listed = ann.get("/entries")
-    expect listed.text_at("items.1.received_at") == "-000999-01-01T00:00:00.000Z"
-    expect listed.text_at("items.2.occurred_at") == "+011000-01-01T00:00:00.000Z"
-    expect ann.get("/entries.csv").body.lines().size == 4
-  })
-}
-
-test "posting an entry again replaces its damaged copy" {
-  change = any_damage([:altered, :unlinked])
-  with_server(() => {
-    (eu, entries) = (new_node("eu"), honest_chain(2))
-    _ = post(eu, entries[1])
-    damage("update entry set {change}")
+test "a waiting entry that can't be read is dropped, at startup or by a post" {
+  (change, is_restarted) = (any_damage([:unreadable]), each(false, true))
+  with_damaged([12, 13], 12, change, (_, eu) => {
     since = checkpoint()
-    expect post(eu, entries[1]).status() == 202 and stored() == "2 waiting"
-    expect since.was_logged("dropped entry 2")
+    if is_restarted {
+      start([])
+      expect since.was_logged("dropped entry 12")
+      expect listed_gaps(eu) == "11-12" and above_ten() == "13 waiting"
+    }
+
+    expect post(eu, true_entry(11)).status() == 200 and since.was_logged("dropped entry 12")
+    filler = post(eu, true_entry(12))
+    expect filler.status() == 200 and filler.int_at("head.seq") == 13
+  })
+}
+
+test "no damage to a waiting entry keeps the service from starting, or a true entry out" {
+  set_time_limit(5m)
+  (change, is_restarted) = (any_damage(Harm.all), each(false, true))
+  with_damaged([12, 13], 12, change, (boss, eu) => {
+    if is_restarted { start([]) }
+    for seq in [11, 12] { expect post(eu, true_entry(seq)).status() == 200 }
     start([])
-    expect post(eu, entries[0]).int_at("head.seq") == 2
+    report = try_check(boss)
+    expect report.text_at("verdict") == "unbroken" and report.int_at("gaps") == 0
+    expect report.text_at("head.hash") == true_entry(13).hash()
   })
 }
 
-test "a damaged copy just after the head doesn't keep the entry out" {
-  with_server(() => {
-    (eu, entries) = (new_node("eu"), honest_chain(1))
-    insert_waiting(entries)
-    damage("update entry set actor = 'mallory'")
-    expect post(eu, entries[0]).status() == 200 and stored() == "1 verified"
-  })
-}
-
-test "posting an entry again keeps its turn, unless its copy was damaged" {
-  is_damaged = each(false, true)
-  with_server(() => {
-    (eu, entries) = (new_node("eu"), honest_chain(2))
-    rival = Entry { ..copy entries[1], actor: "bo" }
-    expect post(eu, entries[1]).status() == 202 and post(eu, rival).status() == 202
-    if is_damaged { damage("update entry set subject = '' where actor = 'ann'") }
-    expect post(eu, entries[1]).status() == 202
-    expect post(eu, entries[0]).text_at("head.hash")
-      == if is_damaged { rival.hash() } else { entries[1].hash() }
-  })
-}
-
-test "posting an entry again leaves a verified copy alone, even a damaged one" {
-  with_server(() => {
-    (eu, first) = (new_node("eu"), honest_chain(1)[0])
-    _ = post(eu, first)
-    damage("update entry set actor = 'mallory'")
-    expect post(eu, first).status() == 200
-    expect test_db.rows("select actor || ' ' || status from entry") == [["mallory verified"]]
-  })
-}
-
-test "more rivals for one number than fit in a batch don't keep the right entry out" {
-  with_server(() => {
-    (eu, entries) = (new_node("eu"), honest_chain(2))
-    insert_waiting(List.filled_by(batch_size + 1, n => Entry {
-      ..copy entries[1],
-      prev_hash: "{n}",
-    }))
-
-    _ = post(eu, entries[1])
-    expect post(eu, entries[0]).int_at("head.seq") == 2
-    expect not stored().contains("waiting")
-  })
-}
-
-test "the first to arrive wins a number, wherever a batch ends among its rivals" {
-  wrong_links = each(batch_size - 3..=batch_size)
-  with_server(() => {
-    (eu, entries) = (new_node("eu"), honest_chain(3))
-    _ = post(eu, entries[2])
-    insert_waiting(List.filled_by(wrong_links, n => Entry { ..copy entries[1], prev_hash: "{n}" }))
-    _ = post(eu, entries[1])
-    _ = post(eu, Entry { ..copy entries[1], actor: "mallory" })
-    expect post(eu, entries[0]).text_at("head.hash") == entries[2].hash()
-    expect stored()
-      == "1 verified, {"2 rejected, ".repeat(wrong_links)}2 verified, 2 rejected, 3 verified"
-  })
-}
-
-pub fn expect_refusal_to_start(reason: Str) {
+fn expect_refusal_to_start(reason: Str) {
   (before, since) = (all_rows(), checkpoint())
   start([])
   expect since.exit_codes() == [1] and since.was_logged(reason)
@@ -213,6 +118,31 @@ test "if the head or the chain under it is damaged, the server doesn't start, an
     damage(statement)
     damage("update entry set subject = '' where seq = 5")
     expect_refusal_to_start(logged)
+  })
+}
+
+test "startup says which verified entry can't be read" {
+  with_damaged([], 5, any_damage([:unreadable]), (_, _) => {
+    kill()
+    expect_refusal_to_start("broken at verified entry 5, and 9 of the newest 10 are intact")
+  })
+}
+
+test "startup notices that a verified entry's status is unknown" {
+  with_damaged([12, 13], 5, "status = 'verifiec'", (_, _) => {
+    kill()
+    expect_refusal_to_start("the head is at 10, but 9 entries are verified")
+  })
+}
+
+test "whatever the damage to a verified entry, startup changes nothing" {
+  set_time_limit(5m)
+  harm = each(Harm.all)
+  with_damaged([12], 5, any_damage([harm]), (_, _) => {
+    kill()
+    (before, since) = (all_rows(), checkpoint())
+    start([])
+    expect since.exit_codes().has(1) == (harm is not :harmless) and all_rows() == before
   })
 }
 
@@ -268,19 +198,6 @@ test "startup rechecks the 1,000 verified entries that end at the head, and coun
   })
 }
 
-test "if the head's hash is damaged while the server runs, the next entry isn't rejected for it" {
-  with_server(() => {
-    (eu, entries) = (new_node("eu"), honest_chain(2))
-    _ = post(eu, entries[0])
-    damage("update head set hash = repeat('f', 64)")
-    expect post(eu, entries[1]).status() == 500 and stored() == "1 verified"
-    expect post(eu, mislinked(entries[1])).status() == 500
-
-    damage("update head set hash = {entries[0].hash()}")
-    expect post(eu, entries[1]).status() == 200 and stored() == "1 verified, 2 verified"
-  })
-}
-
 test "recovery restores a highest number that was damaged to a lower one" {
   with_server(() => {
     eu = new_node("eu")
@@ -288,5 +205,24 @@ test "recovery restores a highest number that was damaged to a lower one" {
     damage("update head set highest_seq = 0")
     start([])
     expect listed_gaps(eu) == "1-2"
+  })
+}
+
+test "whatever fails during recovery, it's done whole or not at all" {
+  set_time_limit(5m)
+  with_server(() => {
+    (eu, entries) = (new_node("eu"), honest_chain(4))
+    _ = post(eu, entries[0])
+    kill()
+    insert_waiting(entries[1..])
+    damage("update entry set actor = 'mallory' where seq = 3")
+    recovered = "1 verified, 2 verified, 4 waiting"
+    simulate(() => {
+      start([])
+      expect stored() == recovered or stored() == "1 verified, 2 waiting, 3 waiting, 4 waiting"
+    })
+
+    start([])
+    expect stored() == recovered and head_seq(eu) == 2 and listed_gaps(eu) == "3-3"
   })
 }
