@@ -2,22 +2,12 @@
 """Fills a gap that has a long backlog behind it, with an entry that was withdrawn by a slip, and times
 each route. An argument sets its size."""
 
-import contextlib
 import itertools
 import sys
-import time
 
-from service import FIRST_PORT, Client, add_node, chain, load_waiting, log_in, running
+from service import FIRST_PORT, Client, add_node, chain, load_waiting, log_in, running, timed
 
 SIZE = int(sys.argv[1]) if len(sys.argv) > 1 else 20_000
-
-
-@contextlib.contextmanager
-def timed(what):
-    began = time.monotonic()
-    yield
-    print(f"{what}: {time.monotonic() - began:.2f} s", flush=True)
-
 
 with running():
     admin = log_in()
@@ -50,6 +40,9 @@ with running():
         assert admin.call("GET", "/entries?node=eu&action=deletion")["items"] == []
     with timed("downloading everything"):
         assert sum(row["status"] == "verified" for row in admin.sheet()) == SIZE
+    with timed("a check"):
+        report = admin.call("POST", "/checks", {})
+        assert (report["verdict"], report["head"]["seq"], report["waiting"]) == ("unbroken", SIZE, 0)
 
 with timed("recovering with the backlog verified"), running():
     assert eu.call("GET", "/head")["seq"] == SIZE

@@ -5,10 +5,9 @@ its size."""
 import itertools
 import json
 import sys
-import time
 from concurrent.futures import ThreadPoolExecutor
 
-from service import FIRST_PORT, PASSWORD, Client, add_node, chain, log_in, rows_read, running, sql
+from service import FIRST_PORT, PASSWORD, Client, add_node, chain, load_waiting, log_in, rows_read, rules_off, running, sql, timed
 
 SIZE = int(sys.argv[1]) if len(sys.argv) > 1 else 60_000
 MOST_PASSES = 10
@@ -18,20 +17,14 @@ bodies = (body for _, body in chain(10 * SIZE, ["eu"]))
 def load():
     """Returns the head. Postgres's statistics are left saying that every entry waits, as they may
     just after a backlog has been verified."""
-    rows = []
-    for body in itertools.islice(bodies, SIZE):
-        rows.append("\t".join(map(str, ["eu", *body.values()])) + "\n")
-    sql(
-        "alter table entry set (autovacuum_enabled = false), disable trigger user",
-        "alter table head disable trigger user",
-        f"copy entry (node, {', '.join(body)}) from stdin",
-        "analyze entry",
-        "update entry set status = 'verified'",
-        f"update head set seq = {SIZE}, highest_seq = {SIZE}, hash = '{body['hash']}'",
-        "alter table entry enable trigger user; alter table head enable trigger user",
-        rows="".join(rows),
-    )
-    return {"seq": SIZE, "hash": body["hash"]}
+    with rules_off():
+        head_hash = load_waiting(itertools.islice(bodies, SIZE))["hash"]
+        sql(
+            "analyze entry",
+            "update entry set status = 'verified'",
+            f"update head set seq = {SIZE}, highest_seq = {SIZE}, hash = '{head_hash}'",
+        )
+    return {"seq": SIZE, "hash": head_hash}
 
 
 def try_check(client):
@@ -51,10 +44,8 @@ with running():
 heads = [load()]
 before = rows_read()
 
-with running():
-    began = time.monotonic()
+with running(), timed("a check"):
     assert admin.call("POST", "/checks", {})["verdict"] == "unbroken"
-    print(f"a check: {time.monotonic() - began:.2f} s", flush=True)
 
 passes = (rows_read() - before) / SIZE
 assert passes <= MOST_PASSES, f"startup and a check read the table {passes:.0f} times over"

@@ -6,7 +6,7 @@ import itertools
 from datetime import date, timedelta
 from urllib.parse import urlencode
 
-from service import add_node, log_in, rows_read, running, sql
+from service import add_node, copy_entries, log_in, rows_read, rules_off, running, sql
 
 SIZE, HEAD = 30_000, 24_000
 MOST_PASSES = 10  # for a download and the same search in pages, together
@@ -31,12 +31,11 @@ def sample():
 
 
 def load(entries):
-    """Searches don't check hashes, so this turns the rules off and makes none."""
-    sql("alter table entry set (autovacuum_enabled = false), disable trigger user")
-    sql(f"alter table head disable trigger user; update head set seq = {HEAD}, highest_seq = {SIZE}")
-    sql(f"update head set last_withdrawal = {SIZE // 5}")
-    rows = "".join("\t".join(map(str, [*entry.values(), *[entry["status"]] * 5])) + "\n" for entry in entries)
-    sql(f"copy entry ({', '.join(entries[0])}, actor, subject, details, prev_hash, hash) from stdin", rows=rows)
+    """Searches don't check hashes, so this makes none, and fills each text with the entry's status."""
+    texts = ["actor", "subject", "details", "prev_hash", "hash"]
+    with rules_off():
+        sql(f"update head set seq = {HEAD}, highest_seq = {SIZE}, last_withdrawal = {SIZE // 5}")
+        copy_entries({**entry, **dict.fromkeys(texts, entry["status"])} for entry in entries)
     sql("set default_statistics_target = 1000; analyze entry")  # so that it samples every row
 
 

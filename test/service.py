@@ -95,11 +95,29 @@ def sql(*statements, rows=""):
     return subprocess.check_output([*psql, *(f"--command={each}" for each in statements)], input=rows, text=True)
 
 
+def copy_entries(entries):
+    """Stores entries directly, where posting them one by one would take too long. Each is a dict of
+    its columns. Returns the last."""
+    entries, last = iter(entries), None
+    while batch := list(itertools.islice(entries, 100_000)):
+        rows = "".join("\t".join(map(str, entry.values())) + "\n" for entry in batch)
+        sql(f"copy entry ({', '.join(batch[0])}) from stdin", rows=rows)
+        last = batch[-1]
+    return last
+
+
 def load_waiting(bodies):
-    """Stores eu's entries directly, where posting them one by one would take too long."""
-    while batch := list(itertools.islice(bodies, 100_000)):
-        rows = "".join("\t".join(map(str, ["eu", *body.values()])) + "\n" for body in batch)
-        sql(f"copy entry (node, {', '.join(batch[0])}) from stdin", rows=rows)
+    """Stores these as eu's waiting entries, and returns the last."""
+    return copy_entries({"node": "eu", **body} for body in bodies)
+
+
+@contextlib.contextmanager
+def rules_off():
+    """Lets a script store any status and head. It also turns off autovacuum for good, so that
+    Postgres's statistics stay as the script leaves them."""
+    sql("alter table entry set (autovacuum_enabled = false), disable trigger user", "alter table head disable trigger user")
+    yield
+    sql("alter table entry enable trigger user", "alter table head enable trigger user")
 
 
 def rows_read():
@@ -110,3 +128,10 @@ def rows_read():
         "select seq_tup_read + idx_tup_fetch from pg_stat_user_tables where relname = 'entry'",
     )
     return int(printed.split()[-1])
+
+
+@contextlib.contextmanager
+def timed(what):
+    began = time.monotonic()
+    yield
+    print(f"{what}: {time.monotonic() - began:.2f} s", flush=True)
