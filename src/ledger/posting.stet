@@ -65,8 +65,10 @@ pub fn record(edit tx: Tx, new: Entry) -> Receipt {
 
   if new.seq > current.seq { note_received(edit tx, new.seq, hash) }
   save_head(edit tx, current, new.seq)
-  status = row.required(find(edit tx, new.seq, hash)).status
-  Receipt { seq: new.seq, hash, status, head: current }
+
+  // Reading the whole entry back with `find` would slow every post.
+  status = tx.one<Status>("select readable_status from {stored_as(new.seq, hash)} as stored")
+  Receipt { seq: new.seq, hash, status: row.required(status), head: current }
 }
 
 fn insert(edit tx: Tx, new: Entry, hash: Str) {

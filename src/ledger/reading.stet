@@ -100,8 +100,13 @@ fn readable_with(status: sql.Fragment<StatusName>) -> sql.Rows<EntryColumns> {
     """
 }
 
+// The entry with this number and stored hash, if there is one.
+fn stored_as(seq: Size, hash: Str) -> sql.Rows<EntryColumns> {
+  readable().where("seq = {seq} and hash = {hash}")
+}
+
 fn find(edit tx: Tx, seq: Size, hash: Str) -> ReadableEntry? {
-  tx.one<ReadableEntry>("select * from {readable()} as stored where seq = {seq} and hash = {hash}")
+  tx.one<ReadableEntry>("select * from {stored_as(seq, hash)} as stored")
 }
 
 pub fn count_waiting(edit tx: Tx) -> Int {
