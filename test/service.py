@@ -40,9 +40,9 @@ class Client:
 
 
 @contextlib.contextmanager
-def running(port=FIRST_PORT):
+def running(port=FIRST_PORT, password=PASSWORD):
     """Starts a copy of the server, and kills it without warning afterward."""
-    settings = {"PORT": str(port), "ADMIN_NAME": "admin", "ADMIN_PASSWORD": PASSWORD}
+    settings = {"PORT": str(port), "ADMIN_NAME": "admin", "ADMIN_PASSWORD": password}
     server = subprocess.Popen([os.environ["PROGRAM"]], env={**os.environ, **settings})
     try:
         deadline = time.monotonic() + 300
